@@ -1,0 +1,92 @@
+// The script language. Each line is the arrival of one transaction, with its steps:
+//
+//     TIME TYPE NAME: STEP; STEP; ...
+
+// A time on the made-up clock, or a length of time.
+pub type Ticks = Int where it >= 0
+
+pub type Step =
+  | read(key: Text)
+  | set(key: Text, value: Text)
+  | add(key: Text, amount: Int)
+  | delete(key: Text)
+  | at_least(key: Text, bound: Int)
+  | at_most(key: Text, bound: Int)
+  | work(ticks: WorkTicks)
+
+pub type WorkTicks = Int where it >= 1
+
+// `kind` is the transaction's type, such as "housing".
+pub data Arrival { time: Ticks, kind: Text, name: Text, steps: List<Step> }
+
+pub table Problem | message: Str {
+  bad_heading     | "expected TIME TYPE NAME: STEP; STEP; ..."
+  bad_time        | "a time is a whole number from 0 to 2^63 - 1"
+  repeated_name   | "an earlier transaction has this name"
+  bad_step        | "expected read KEY, set KEY VALUE, add KEY N, delete KEY, require KEY <= N, require KEY >= N or work TICKS"
+  bad_number      | "expected a whole number that fits in 64 bits"
+  bad_work        | "work takes at least 1 tick"
+}
+
+pub data InvalidLine { line_number: Int, problem: Problem }
+
+// Returns the arrivals by time. Those at the same time keep the script's order.
+pub fn parse(text: Str) -> List<Arrival> {
+  var arrivals = List<Arrival>(), names = Set<Text>()
+  for index, line in text.trim_prefix("\u{feff}").lines() {
+    if line.is_blank() or line.trim().starts_with("#") { continue }
+    arrival = parse_arrival(line) catch problem {
+      fail InvalidLine { line_number: index + 1, problem }
+    }
+
+    if not names.add(arrival.name) {
+      fail InvalidLine { line_number: index + 1, problem: :repeated_name }
+    }
+
+    arrivals.push(arrival)
+  }
+
+  arrivals.sort_by_int(arrival => arrival.time)
+  arrivals
+}
+
+fn parse_arrival(line: Str) -> Arrival {
+  (heading, some(body)) = line.cut(':') else fail Problem.bad_heading
+  [digits, kind, name] = heading.words().list() else fail Problem.bad_heading
+  number = digits.to_int() else fail Problem.bad_time
+  time = Ticks.of(number) else fail Problem.bad_time
+  Arrival { time, kind, name, steps: body.split(';').map(step => parse_step(step)) }
+}
+
+fn parse_step(text: Str) -> Step {
+  match text.words().list() {
+    ["read", key] => :read(key)
+    ["set", key, _, ..] => :set(key, text.trim().trim_prefix("set").trim().trim_prefix(key).trim())
+    ["add", key, amount] => :add(key, parse_number(amount))
+    ["delete", key] => :delete(key)
+    ["require", key, ">=", bound] => :at_least(key, parse_number(bound))
+    ["require", key, "<=", bound] => :at_most(key, parse_number(bound))
+    ["work", ticks] => :work(WorkTicks.of(parse_number(ticks)) else fail Problem.bad_work)
+    else => fail Problem.bad_step
+  }
+}
+
+fn parse_number(text: Str) -> Int { text.to_int() else fail Problem.bad_number }
+
+// The step as a script spells it.
+pub fn Step.spelling(self) -> Text {
+  match self {
+    :read(key) => "read {key}"
+    :set(key, value) => "set {key} {value}"
+    :add(key, amount) => "add {key} {amount}"
+    :delete(key) => "delete {key}"
+    :at_least(key, bound) => "require {key} >= {bound}"
+    :at_most(key, bound) => "require {key} <= {bound}"
+    :work(ticks) => "work {ticks}"
+  }
+}
+
+// The arrival as a line of a script.
+pub fn Arrival.line(self) -> Text { "{@time} {@kind} {@name}: {@spelled_steps()}" }
+
+pub fn Arrival.spelled_steps(self) -> Text { @steps.map(step => step.spelling()).join("; ") }

@@ -1,0 +1,45 @@
+const every_step = "7 housing ann: read a; set b North  Hall: 3; add c -2; delete d; require e >= 1; require f <= 9; work 4"
+
+test "a line with every kind of step reads back" {
+  steps: List<Step> = [
+    :read("a"),
+    :set("b", "North  Hall: 3"),
+    :add("c", -2),
+    :delete("d"),
+    :at_least("e", 1),
+    :at_most("f", 9),
+    :work(4),
+  ]
+
+  expect parse(every_step) == [Arrival { time: 7, kind: "housing", name: "ann", steps }]
+  expect parse(every_step)[0].line() == every_step
+}
+
+test "comments, blank lines and extra spaces are ignored" {
+  arrivals = parse("\u{feff}# A comment\r\n\r\n  0\tid  bo :set  set\tset ;work 1 \r\n")
+  expect arrivals.map(arrival => arrival.line()) == ["0 id bo: set set set; work 1"]
+}
+
+test "arrivals are sorted by time, and ties keep their order" {
+  arrivals = parse("5 t c: work 1\n0 t b: work 1\n5 t a: work 1")
+  expect arrivals.map(arrival => arrival.name) == ["b", "c", "a"]
+}
+
+fn problem_in(text: Str) -> (Int, Problem)? {
+  _ = parse(text) catch e { return (e.line_number, e.problem) }
+  none
+}
+
+test problem_in {
+  ""                                => none
+  "0 t a work 1"                    => (1, :bad_heading)
+  "0 a: work 1"                     => (1, :bad_heading)
+  "-1 t a: work 1"                  => (1, :bad_time)
+  "9223372036854775808 t a: work 1" => (1, :bad_time)
+  "0 t a: work 1\n\n1 u a: work 1"  => (3, :repeated_name)
+  "0 t a:"                          => (1, :bad_step)
+  "0 t a: set k"                    => (1, :bad_step)
+  "0 t a: require k < 3"            => (1, :bad_step)
+  "0 t a: add k 1.5"                => (1, :bad_number)
+  "0 t a: work 0"                   => (1, :bad_work)
+}
