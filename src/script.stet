@@ -5,6 +5,9 @@
 // A time on the made-up clock, or a length of time.
 pub type Ticks = Int where it >= 0
 
+// A transaction's position in the order of arrival, which is its place in line for good.
+pub type Ticket = Size
+
 pub type Step =
   | read(key: Text)
   | set(key: Text, value: Text)

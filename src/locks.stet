@@ -1,0 +1,112 @@
+// The lock table. A transaction keeps each lock until it ends or is shed, and waits for at most
+// one.
+import ./script { Ticket }
+
+pub type Mode = shared | exclusive
+
+fn conflicts(a: Mode, b: Mode) -> Bool { a is :exclusive or b is :exclusive }
+
+data Request { ticket: Ticket, mode: Mode }
+
+// The lock on one key. Its waiters are served in order, so readers can't starve a writer.
+type Lock { mode: Mode = :shared, holders: Set<Ticket> = Set(), waiters: Deque<Request> = Deque() }
+
+fn Lock.has_room_for(self, request: Request) -> Bool {
+  others = @holders.size - if @holders.has(request.ticket) { 1 } else { 0 }
+  others == 0 or not conflicts(@mode, request.mode)
+}
+
+fn Lock.grant(edit self, request: Request) {
+  if @holders.is_empty() or request.mode is :exclusive { @mode = request.mode }
+  @holders.add(request.ticket)
+}
+
+// Grants the request and returns true, or else queues it.
+fn Lock.request(edit self, request: Request) -> Bool {
+  // A holder goes ahead of the waiters, since they're all waiting for it.
+  is_holder = @holders.has(request.ticket)
+  if @has_room_for(request) and (is_holder or @waiters.is_empty()) {
+    @grant(request)
+    return true
+  }
+
+  if is_holder { @waiters.push_front(request) } else { @waiters.push_back(request) }
+  false
+}
+
+// Grants the first waiter's request if it can, and returns its ticket.
+fn Lock.grant_next(edit self) -> Ticket? {
+  request = copy try @waiters.first()
+  if not @has_room_for(request) { return none }
+  @waiters.pop_front()
+  @grant(request)
+  request.ticket
+}
+
+// What one transaction holds, and what it's blocked on.
+type Owner { keys: Set<Text> = Set(), awaited: Text? = none }
+
+// How many locks are held, and how many of those by blocked transactions. A key that two
+// transactions share counts twice.
+pub data Load { held: Int = 0, blocked: Int = 0 }
+
+pub type Locks {
+  by_key: Map<Text, Lock> = Map(),
+  owners: Map<Ticket, Owner> = Map(),
+  pub readonly load: Load = Load {},
+}
+
+pub fn Locks.new() -> Locks { Locks {} }
+
+// Returns whether the transaction now holds the lock. If it doesn't, it's blocked until a `release`
+// returns its ticket.
+pub fn Locks.acquire(edit self, ticket: Ticket, key: Str, mode: Mode) -> Bool {
+  is_granted = @by_key.get_or_insert(key, Lock {}).request(Request { ticket, mode })
+  if is_granted { @note_grant(ticket, key) } else { @note_wait(ticket, key) }
+  is_granted
+}
+
+// Gives up all that the transaction holds or waits for, and returns those whom that unblocks.
+pub fn Locks.release(edit self, ticket: Ticket) -> List<Ticket> {
+  owner = @owners.swap_remove(ticket) else return []
+  @load.held -= owner.keys.size
+  var unblocked = List<Ticket>()
+  if owner.awaited is some(key) {
+    @load.blocked -= owner.keys.size
+    @by_key[key].waiters.retain(waiter => waiter.ticket != ticket)
+    @pass_on(key, edit unblocked)
+  }
+
+  for key in owner.keys {
+    @by_key[key].holders.swap_remove(ticket)
+    @pass_on(key, edit unblocked)
+  }
+
+  unblocked
+}
+
+fn Locks.pass_on(edit self, key: Str, edit unblocked: List<Ticket>) {
+  while @by_key[key].grant_next() is some(ticket) {
+    @note_grant(ticket, key)
+    unblocked.push(ticket)
+  }
+
+  if @by_key[key].holders.is_empty() { @by_key.swap_remove(key) }
+}
+
+fn Locks.note_grant(edit self, ticket: Ticket, key: Str) {
+  edit owner = @owners.get_or_insert(ticket, Owner {})
+  if owner.awaited.take() is not none { @load.blocked -= owner.keys.size }
+  if owner.keys.add(key) { @load.held += 1 }
+}
+
+fn Locks.note_wait(edit self, ticket: Ticket, key: Str) {
+  edit owner = @owners.get_or_insert(ticket, Owner {})
+  if owner.awaited is not none { panic("a blocked transaction takes no steps") }
+  owner.awaited = key
+  @load.blocked += owner.keys.size
+}
+
+pub fn Locks.is_blocked(self, ticket: Ticket) -> Bool {
+  @owners.get(ticket) is some(owner) and owner.awaited is not none
+}
