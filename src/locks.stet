@@ -110,3 +110,33 @@ fn Locks.note_wait(edit self, ticket: Ticket, key: Str) {
 pub fn Locks.is_blocked(self, ticket: Ticket) -> Bool {
   @owners.get(ticket) is some(owner) and owner.awaited is not none
 }
+
+// Returns the transactions in a deadlock that this one is part of, if there is one.
+//
+// The search follows only a lock's holders, and not its earlier waiters, since those are waiting
+// for the same holders.
+pub fn Locks.find_deadlock(self, ticket: Ticket) -> List<Ticket>? {
+  var reached_from = Map<Ticket, Ticket>(), pending: List<Ticket> = [ticket]
+  while pending.pop() is some(waiter) {
+    key = @owners.get(waiter)?.awaited else continue
+    holders = @by_key[key].holders
+    if waiter != ticket and holders.has(ticket) { return path_back(waiter, reached_from) }
+    for holder in holders {
+      if holder == ticket or reached_from.has(holder) { continue }
+      reached_from[holder] = waiter
+      pending.push(holder)
+    }
+  }
+
+  none
+}
+
+fn path_back(end: Ticket, reached_from: Map<Ticket, Ticket>) -> List<Ticket> {
+  var path: List<Ticket> = [end], at = end
+  while reached_from.get(at) is some(previous) {
+    path.push(previous)
+    at = previous
+  }
+
+  path
+}

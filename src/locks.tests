@@ -28,6 +28,31 @@ test "a writer's lock stays exclusive when it reads" {
   expect not locks.acquire(1, "k", :shared)
 }
 
+test "a deadlock names those in the ring, and not those behind it" {
+  var locks = Locks.new()
+  for ticket, key in ["a", "b", "c"] { expect locks.acquire(ticket, key, :exclusive) }
+  expect not locks.acquire(3, "a", :shared)
+  expect not locks.acquire(0, "b", :shared) and not locks.acquire(1, "c", :shared)
+  expect locks.find_deadlock(1) is none
+  expect not locks.acquire(2, "a", :shared)
+  expect locks.find_deadlock(2) is some(ring) and ring.sorted() == [0, 1, 2]
+  expect locks.find_deadlock(3) is none
+}
+
+test "two readers that both start to write are deadlocked" {
+  var locks = Locks.new()
+  expect locks.acquire(0, "k", :shared) and locks.acquire(1, "k", :shared)
+  expect not locks.acquire(0, "k", :exclusive) and locks.find_deadlock(0) is none
+  expect not locks.acquire(1, "k", :exclusive) and locks.find_deadlock(1) is not none
+}
+
+test "a deadlock is found through a waiter that's ahead in the queue" {
+  var locks = Locks.new()
+  expect locks.acquire(0, "a", :shared) and locks.acquire(1, "b", :exclusive)
+  expect not locks.acquire(2, "a", :exclusive) and not locks.acquire(1, "a", :shared)
+  expect not locks.acquire(0, "b", :shared) and locks.find_deadlock(0) is not none
+}
+
 type FewTickets = Int where 0 <= it < 5
 type FewKeys = a | b | c
 type Action = acquire(FewTickets, FewKeys, Mode) | release(FewTickets)
@@ -66,5 +91,25 @@ test "grants never conflict, and the load matches a plain count" (actions: List<
     held = Set.of(granted.map(grant => (grant.ticket, grant.key)))
     blocked = held.count(lock => waiting.any(waiter => waiter.ticket == lock.0))
     expect locks.load == Load { held: held.size, blocked }
+  }
+}
+
+test "a deadlock is found exactly when somebody could never finish" (
+  requests: List<(FewTickets, FewKeys, Mode)>,
+) {
+  var locks = Locks.new()
+  for (ticket, key, mode) in requests {
+    if locks.is_blocked(ticket) or locks.acquire(ticket, key.name, mode) { continue }
+
+    // Let everyone who can finish do so.
+    var rest = copy locks
+    for _ in 0..5 {
+      for other in 0..5 {
+        if not rest.is_blocked(other) { _ = rest.release(other) }
+      }
+    }
+
+    expect (locks.find_deadlock(ticket) is not none) == rest.is_blocked(ticket)
+    if rest.is_blocked(ticket) { _ = locks.release(ticket) }
   }
 }
