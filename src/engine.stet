@@ -1,0 +1,146 @@
+// Runs a script's transactions on the made-up clock, under strict two-phase locking. It uses no
+// files: the caller saves the commits that each tick reports.
+import ./events { Change, Event, ShedCause }
+import ./line { Line }
+import ./locks { Load, Locks, Mode }
+import ./records { Draft, Records }
+import ./script { Arrival, Step, Ticket, Ticks }
+
+pub type ClockOverflow {}
+
+// One try at a transaction, from its admission until it ends or is shed.
+type Attempt { steps_done: Size = 0, draft: Draft = Draft.new() }
+
+// When a transaction that isn't blocked takes its next step.
+type Turn = (Ticks, Ticket)
+
+pub type Engine {
+  arrivals: List<Arrival>,
+  pub readonly records: Records,
+  line: Line,
+  pub readonly now: Ticks = 0,
+  locks: Locks = Locks.new(),
+  running: Map<Ticket, Attempt> = Map(),
+  turns: Heap<Turn> = Heap(),
+  events: List<Event> = [],
+}
+
+// `arrivals` has to be in order of time.
+pub fn Engine.new(take arrivals: List<Arrival>, take records: Records) -> Engine {
+  Engine { arrivals, records, line: Line.new(0) }
+}
+
+pub fn Engine.load(self) -> Load { @locks.load }
+
+// Moves the clock to the next tick at which something happens, and returns what did. Returns none
+// once every transaction has ended.
+pub fn Engine.tick(edit self) -> List<Event>? fails ClockOverflow {
+  time = @next_time() else {
+    if @running.is_empty() and @line.waiting.is_empty() { return none }
+    panic("while any work is left, some transaction has a turn coming")
+  }
+
+  @now = time
+  while @next_arrival_time() == time { @report(@line.join(), :arrived) }
+  @take_turns()
+  @admit_waiting()
+  replace(edit @events, [])
+}
+
+fn Engine.next_arrival_time(self) -> Ticks? { @arrivals.get(@line.overtaken.size)?.time }
+
+fn Engine.next_time(self) -> Ticks? {
+  turn = @turns.peek() else return @next_arrival_time()
+  arrival = @next_arrival_time() else return turn.0
+  min(turn.0, arrival)
+}
+
+fn Engine.report(edit self, ticket: Ticket, take change: Change) {
+  @events.push(Event { time: @now, ticket, change })
+}
+
+fn Engine.admit_waiting(edit self) {
+  while @line.choose(1, _ => true) is some(position) {
+    ticket = @admit(position)
+    @take_step(ticket)
+  }
+}
+
+fn Engine.admit(edit self, position: Size) -> Ticket {
+  ticket = @line.admit(position)
+  @report(ticket, :admitted(@locks.load))
+  @running[ticket] = Attempt {}
+  ticket
+}
+
+fn is_earlier(a: Turn, b: Turn) -> Bool { a < b }
+
+fn Engine.take_turns(edit self) {
+  while @turns.peek() is some(turn) and turn.0 == @now {
+    ticket = turn.1
+    @turns.pop(is_earlier)
+    @take_step(ticket)
+  }
+}
+
+fn lock_for(step: Step) -> (Str, Mode)? {
+  match step {
+    :read(key) | :at_least(key, _) | :at_most(key, _) => (key, :shared)
+    :set(key, _) | :add(key, _) | :delete(key) => (key, :exclusive)
+    :work(_) => none
+  }
+}
+
+fn duration(step: Step) -> Ticks {
+  if step is :work(ticks) { ticks } else { 1 }
+}
+
+// A step that blocks is tried again when its lock has been granted.
+fn Engine.take_step(edit self, ticket: Ticket) {
+  step = copy @arrivals[ticket].steps.get(@running[ticket].steps_done) else return @commit(ticket)
+  if lock_for(step) is some((key, mode)) and not @locks.acquire(ticket, key, mode) {
+    return @block(ticket, key)
+  }
+
+  @running[ticket].draft.perform(step, @records) catch refusal {
+    return @stop(ticket, :rolled_back(step, refusal))
+  }
+
+  @running[ticket].steps_done += 1
+  done_at = @now.checked_add(duration(step)) else fail ClockOverflow {}
+  @turns.push((done_at, ticket), is_earlier)
+}
+
+fn Engine.block(edit self, ticket: Ticket, key: Str) {
+  @report(ticket, :blocked(key))
+
+  // The latest arrival gives way, so the earliest always gets through.
+  while @locks.find_deadlock(ticket) is some(ring) {
+    @shed(ring.max() else panic("a deadlock has members"), :deadlock)
+  }
+}
+
+fn Engine.commit(edit self, ticket: Ticket) {
+  draft = @running[ticket].draft
+  writes = draft.final_writes()
+  records.apply(edit @records, writes)
+  @stop(ticket, :committed(writes, draft.reads))
+}
+
+// Only a blocked transaction is shed, so it has no turn to cancel.
+fn Engine.shed(edit self, ticket: Ticket, cause: ShedCause) {
+  require @locks.is_blocked(ticket)
+
+  @stop(ticket, :shed(cause))
+  @line.rejoin(ticket)
+}
+
+// Drops the attempt with its draft, and passes its locks on.
+fn Engine.stop(edit self, ticket: Ticket, take change: Change) {
+  @running.swap_remove(ticket)
+  @report(ticket, change)
+  for unblocked in @locks.release(ticket) {
+    @report(unblocked, :unblocked)
+    @turns.push((@now, unblocked), is_earlier)
+  }
+}

@@ -1,0 +1,43 @@
+import ./script
+
+// Returns the trace, and the records at the end.
+fn play(text: Str) -> (List<Text>, Records) {
+  arrivals = script.parse(text)
+  var engine = Engine.new(arrivals, Map()), trace = List<Text>()
+  while engine.tick() is some(events) {
+    trace.append(events.map(event => event.describe(arrivals)))
+  }
+
+  (trace, engine.records)
+}
+
+test "a reader waits for the writer's commit" {
+  (trace, _) = play("0 t a: set k 1; work 3; set k 2\n1 u b: read k; read other")
+  expect trace == [
+    "0 a arrived (t)",
+    "0 a admitted (0 of 0 locks blocked)",
+    "1 b arrived (u)",
+    "1 b admitted (0 of 1 locks blocked)",
+    "1 b blocked on k",
+    "5 a committed",
+    "5 b unblocked",
+    "7 b committed (read k = 2; no other)",
+  ]
+}
+
+test "a transaction that rolls back leaves nothing" {
+  (trace, records) = play("0 t a: set k 1; add beds 1; require beds <= 0")
+  expect trace.last() == "2 a rolled back (require beds <= 0: the requirement isn't met)"
+  expect records.is_empty()
+}
+
+test "a deadlock sheds the later arrival, whose writes count once" {
+  (trace, records) = play("0 t a: add x 1; add y 1\n0 t b: add y 10; add x 10")
+  expect trace.filter(line => line.contains("shed")) == ["1 b shed (deadlock)"]
+  expect records == Map.of_pairs([("x", "11"), ("y", "11")])
+}
+
+test "the clock jumps over idle time, and doesn't wrap" {
+  expect play("9223372036854775806 t a: work 1").0.last() == "9223372036854775807 a committed"
+  expect play("9223372036854775806 t a: work 2") fails ClockOverflow {}
+}

@@ -1,0 +1,37 @@
+// What the engine says has happened. The trace, the summary and the store are all fed from these.
+import ./locks { Load }
+import ./records { Entry, Refusal }
+import ./script { Arrival, Step, Ticket, Ticks }
+
+pub data Event { time: Ticks, ticket: Ticket, change: Change }
+
+pub type Change =
+  | arrived
+  | admitted(load: Load)  // the load just before
+  | blocked(key: Text)
+  | unblocked
+  | shed(cause: ShedCause)
+  | committed(writes: List<Entry>, reads: List<Entry>)
+  | rolled_back(step: Step, refusal: Refusal)
+
+pub type ShedCause = deadlock
+
+// The event as a line of the trace.
+pub fn Event.describe(self, arrivals: [Arrival]) -> Text {
+  description = match @change {
+    :arrived => "arrived ({arrivals[@ticket].kind})"
+    :admitted(load) => "admitted ({load.blocked} of {load.held} locks blocked)"
+    :blocked(key) => "blocked on {key}"
+    :unblocked => "unblocked"
+    :shed(:deadlock) => "shed (deadlock)"
+    :committed(_, reads) if reads.is_empty() => "committed"
+    :committed(_, reads) => "committed (read {reads.map(describe_read).join("; ")})"
+    :rolled_back(step, refusal) => "rolled back ({step.spelling()}: {refusal.message})"
+  }
+
+  "{@time} {arrivals[@ticket].name} {description}"
+}
+
+fn describe_read(entry: Entry) -> Text {
+  if entry.value is some(value) { "{entry.key} = {value}" } else { "no {entry.key}" }
+}
