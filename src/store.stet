@@ -1,0 +1,81 @@
+// A database on disk: a folder with a write-ahead log of commits, which checkpoints keep short.
+import bytes { Bytes }
+import error
+import xxh
+import server/wal
+import ./records { Entry, Records }
+import ./script { Arrival }
+
+const log_name = "commits"
+
+// Shows that a transaction has committed. The fingerprint tells it from another of the same name.
+pub data Receipt { name: Text, fingerprint: u64 }
+
+pub fn receipt_for(arrival: Arrival) -> Receipt {
+  Receipt { name: arrival.name, fingerprint: xxh.xxh64(arrival.spelled_steps()) }
+}
+
+// Commits that are saved together, as one record of the log.
+pub data Batch { writes: List<Entry> = [], receipts: List<Receipt> = [] }
+
+Batch is Bytes { is_saved = true }
+
+pub type Contents { pub readonly records: Records = Map(), fingerprints: Map<Text, u64> = Map() }
+
+pub fn Contents.empty() -> Contents { Contents {} }
+
+fn Contents.apply(edit self, batch: Batch) {
+  records.apply(edit @records, batch.writes)
+  for receipt in batch.receipts { @fingerprints[receipt.name] = receipt.fingerprint }
+}
+
+fn Contents.replay(edit self, record: [u8]) -> Bool {
+  batch = bytes.try_decode<Batch>(record) else return false
+  @apply(batch)
+  true
+}
+
+fn Contents.dump(self, put: fn([u8])) {
+  for key, value in @records { put(bytes.encode(Batch { writes: [Entry { key, value }] })) }
+  for name, fingerprint in @fingerprints {
+    put(bytes.encode(Batch { receipts: [Receipt { name, fingerprint }] }))
+  }
+}
+
+pub data NameTaken { name: Text }
+
+// Leaves out the arrivals that have committed already, so that a script can be run again.
+pub fn Contents.uncommitted(self, arrivals: [Arrival]) -> List<Arrival> fails NameTaken {
+  arrivals.filter(arrival => {
+    fingerprint = @fingerprints.get(arrival.name) else return true
+    if fingerprint != receipt_for(arrival).fingerprint { fail NameTaken { name: arrival.name } }
+    false
+  })
+}
+
+// Reads a database without changing or locking it.
+pub fn read(folder: Path) -> Contents fails error.Error {
+  var contents = Contents {}
+  wal.read(folder, log_name, record => contents.replay(record))
+  contents
+}
+
+// A database that's open for writing, and locked against other writers.
+pub unique type Store { log: wal.BlockingLog, pub readonly contents: Contents }
+
+// Creates the database if it's missing.
+pub fn open(folder: Path) -> Store fails error.Error {
+  var contents = Contents {}
+  log = wal.open_blocking(folder, log_name, record => contents.replay(record))
+
+  // What was replayed may then not be durable, so it can't be reported as committed.
+  if not log.is_ok() { fail error.other("the disk has no room to recover the log") }
+  Store { log, contents }
+}
+
+// Returns once the whole batch is on the disk.
+pub fn Store.save(edit self, batch: Batch) fails error.Error {
+  @log.append(bytes.encode(batch))
+  @contents.apply(batch)
+  @log.checkpoint_if_due(put => @contents.dump(put))
+}
