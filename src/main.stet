@@ -1,30 +1,83 @@
 // The pileup command. README.md describes it.
 import cli
+import error
 import io
 import system
-import ./script { Arrival }
+import ./engine { ClockOverflow, Engine }
+import ./events { Event }
+import ./script { Arrival, InvalidLine }
+import ./store { Batch, NameTaken }
 
 // A locking record engine that admits, postpones or sheds transactions during a rush.
 data Options { command: Command }
 
 type Command =
-  | check(script: cli.FileOrDash)  // check a script for mistakes
+  | run(database: cli.File, script: cli.FileOrDash, Run)  // run a script, and save its commits
+  | show(database: cli.File, Show)                        // print the records
+  | check(script: cli.FileOrDash)                         // check a script for mistakes
+
+data Run {
+  trace: Bool,  // print each event
+}
+
+data Show {
+  prefix: Text = "",  // only the keys that begin with this
+}
 
 Options is cli.Cli { command as "COMMAND" }
+Run is cli.Cli {}
+Show is cli.Cli { prefix as "--prefix TEXT" }
 
-// The ways that a command can fail. Each one holds the message for the user.
-type Failure = bad_input(Text)
+data UnreadableScript { message: Text }
 
 fn read_script(file: cli.FileOrDash) -> List<Arrival> {
-  contents = io.reader_or_stdin(file.path()).read_all() catch e { fail Failure.bad_input("{e}") }
-  text = contents.utf8() else fail Failure.bad_input("the script isn't UTF-8")
-  script.parse(text) catch e {
-    fail Failure.bad_input("line {e.line_number}: {e.problem.message}")
+  contents = io.reader_or_stdin(file.path()).read_all() catch e {
+    fail UnreadableScript { message: "{e}" }
+  }
+
+  script.parse(contents.utf8() else fail UnreadableScript { message: "the script isn't UTF-8" })
+}
+
+fn run(folder: Path, scripted: [Arrival], options: Run) {
+  var database = store.open(folder)
+  arrivals = database.contents.uncommitted(scripted)
+  if arrivals.size < scripted.size {
+    Console.print("skipping {scripted.size - arrivals.size} already committed")
+  }
+
+  var machine = Engine.new(arrivals, database.contents.records)
+  while machine.tick() is some(happened) {
+    // A tick's commits are on the disk before any of its events is printed.
+    batch = commits_in(happened, arrivals)
+    if not batch.receipts.is_empty() { database.save(batch) }
+    if options.trace {
+      for event in happened { Console.print(event.describe(arrivals)) }
+    }
+  }
+}
+
+fn commits_in(happened: [Event], arrivals: [Arrival]) -> Batch {
+  var batch = Batch {}
+  for event in happened {
+    :committed(writes, _) = event.change else continue
+    batch.writes.extend(writes)
+    batch.receipts.push(store.receipt_for(arrivals[event.ticket]))
+  }
+
+  batch
+}
+
+fn show(folder: Path, options: Show) {
+  saved = store.read(folder).records
+  for key in saved.keys().filter(key => key.starts_with(options.prefix)).sorted() {
+    Console.print("{key} {saved[key]}")
   }
 }
 
 fn execute(command: Command) {
   match command {
+    :run(database, file, options) => run(database.path(), read_script(file), options)
+    :show(database, options) => show(database.path(), options)
     :check(file) => Console.print(read_script(file).size.with_noun("transaction", "transactions"))
   }
 }
@@ -37,7 +90,13 @@ fn main() -> u8 {
   options = cli.read<Options>("pileup") catch e { return cli.report(e) }
   execute(options.command) catch failure {
     return match failure {
-      :bad_input(message) => report_error(2, message)
+      UnreadableScript(e) => report_error(2, e.message)
+      InvalidLine(e) => report_error(2, "line {e.line_number}: {e.problem.message}")
+      NameTaken(e) => report_error(2, "{e.name} has already committed, with other steps")
+      ClockOverflow(_) => report_error(2, "the clock would pass tick 2^63 - 1")
+      error.Error(e) if e.cause is :missing => report_error(1, "there's no database in that folder")
+      error.Error(e) if e.cause is :busy => report_error(1, "another run is using the database")
+      error.Error(e) => report_error(1, e.operator_message())
     }
   }
 

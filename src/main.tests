@@ -1,13 +1,21 @@
 // These tests run the real main on a simulated machine.
-import server/scenarios { CommandResult, run_command }
+import server/scenarios { CommandResult, check_concurrent, power_loss, run_command }
 
 const two_students = """
   0 housing ann: add beds 1; require beds <= 1; set room/ann North Hall
   0 housing bo: add beds 1; require beds <= 1; set room/bo North Hall
   """
 
+// Each of these adds its own digit to two records, and the first two deadlock.
+const three_digits = """
+  0 t one: add x 1; add y 1
+  0 t ten: add y 10; add x 10
+  9 t hundred: add x 100; add y 100
+  """
+
 fn with_tool(scene: fn()) {
-  scenarios.run(main, autostart: false, files: [("two", two_students)], scene)
+  files = [("two", two_students), ("digits", three_digits)]
+  scenarios.run(main, autostart: false, files: files.map(z => (z.0, z.1.bytes)), scene)
 }
 
 test "check counts the transactions, or names the first mistake" with scenarios {
@@ -19,5 +27,64 @@ test "check counts the transactions, or names the first mistake" with scenarios 
       == CommandResult { exit_code: 2, stderr: "pileup: the script isn't UTF-8\n" }
     expect run_command("check x")
       == CommandResult { exit_code: 2, stderr: "pileup: \"x\": no such file or folder\n" }
+  })
+}
+
+test "a run's commits are there for the next command" with scenarios {
+  with_tool(() => {
+    expect run_command("run db two").exit_code == 0
+    expect run_command("show db") == CommandResult { stdout: "beds 1\nroom/ann North Hall\n" }
+    expect run_command("show db --prefix room/").stdout == "room/ann North Hall\n"
+    expect run_command("run db - --trace", input: "0 t cy: read beds").stdout
+      .contains("1 cy committed (read beds = 1)\n")
+  })
+}
+
+test "running a script again doesn't repeat its commits" with scenarios {
+  with_tool(() => {
+    expect run_command("run db digits").exit_code == 0
+    expect run_command("run db digits").stdout.starts_with("skipping 3 already committed\n")
+    expect run_command("run db -", input: "0 t new: add x 5\n0 t ten: add x 5") == CommandResult {
+      exit_code: 2,
+      stderr: "pileup: ten has already committed, with other steps\n",
+    }
+
+    expect run_command("show db").stdout == "x 111\ny 111\n"
+  })
+}
+
+test "a missing database and a clock that runs out are reported" with scenarios {
+  with_tool(() => {
+    expect run_command("show db")
+      == CommandResult { exit_code: 1, stderr: "pileup: there's no database in that folder\n" }
+    expect run_command("run db two").exit_code == 0
+    expect run_command("run db -", input: "9223372036854775807 t late: work 1")
+      == CommandResult { exit_code: 2, stderr: "pileup: the clock would pass tick 2^63 - 1\n" }
+  })
+}
+
+test "whatever fails, reported commits last, and none is saved in part or twice" with scenarios {
+  with_tool(() => {
+    expect run_command("run db -", input: "0 t start: set x 0; set y 0").exit_code == 0
+    var first = CommandResult {}
+    simulate(() => { first = run_command("run db digits --trace") })
+    power_loss()
+
+    shown = run_command("show db").stdout
+    ["x", x, "y", y] = shown.words().list() else panic("both records were saved: {shown}")
+    expect x == y and ["0", "1", "11", "111"].has(x)
+    expect x.count("1") >= first.stdout.count(" committed\n")
+    if first.exit_code == 0 { expect x == "111" }
+
+    expect run_command("run db digits").exit_code == 0
+    power_loss()
+    expect run_command("show db").stdout == "x 111\ny 111\n"
+  })
+}
+
+test "two runs at once act as if one ran after the other" with scenarios {
+  with_tool(() => {
+    expect run_command("run db two").exit_code == 0
+    check_concurrent("run db digits", "run db digits", reads: ["show db"], busy: ["another run"])
   })
 }
