@@ -5,8 +5,10 @@ import io
 import system
 import ./engine { ClockOverflow, Engine }
 import ./events { Event }
+import ./report
 import ./script { Arrival, InvalidLine }
 import ./store { Batch, NameTaken }
+import ./tally { Tally }
 
 // A locking record engine that admits, postpones or sheds transactions during a rush.
 data Options { command: Command }
@@ -45,8 +47,10 @@ fn run(folder: Path, scripted: [Arrival], options: Run) {
     Console.print("skipping {scripted.size - arrivals.size} already committed")
   }
 
-  var machine = Engine.new(arrivals, database.contents.records)
+  var machine = Engine.new(arrivals, database.contents.records), totals = Tally.new()
   while machine.tick() is some(happened) {
+    totals.add(machine.now, happened, machine.load())
+
     // A tick's commits are on the disk before any of its events is printed.
     batch = commits_in(happened, arrivals)
     if not batch.receipts.is_empty() { database.save(batch) }
@@ -54,6 +58,8 @@ fn run(folder: Path, scripted: [Arrival], options: Run) {
       for event in happened { Console.print(event.describe(arrivals)) }
     }
   }
+
+  Console.print(report.summary(totals).trim_end())
 }
 
 fn commits_in(happened: [Event], arrivals: [Arrival]) -> Batch {

@@ -88,3 +88,28 @@ test "two runs at once act as if one ran after the other" with scenarios {
     check_concurrent("run db digits", "run db digits", reads: ["show db"], busy: ["another run"])
   })
 }
+
+// Worked out by hand: b waits for k from tick 1 to 4, holding 1 of the 2 locks. In all, a holds k
+// for 4 ticks, and b holds j for 5 and k for 1.
+test "the summary says where the time went" with scenarios {
+  expected = """
+    committed                         2
+    rolled back                       0
+    all ended by tick                 5
+    mean wait in line               0.0
+    mean wait for locks             1.5
+    mean time from arrival to end   4.5
+      median                          4
+      95th percentile                 5
+      longest                         5
+    mean blocked share, %          30.0
+    shed for deadlock                 0
+
+    """
+
+  with_tool(() => {
+    input = "0 t a: set k 1; work 3\n0 t b: set j 1; set k 2"
+    expect run_command("run db -", input: input).stdout == expected
+    expect run_command("run db -", input: "").exit_code == 0
+  })
+}

@@ -1,0 +1,43 @@
+// The tables that are printed after a run.
+import unicode
+import ./tally { Tally, Visit }
+
+pub fn summary(run: Tally) -> Text {
+  unicode.format_table(measures(run).map(((label, value)) => [label, value]), [:left, :right])
+}
+
+// The label and the value of each row, for a run that has ended.
+fn measures(run: Tally) -> List<(Text, Text)> {
+  committed = run.committed_by(run.now)
+  times = run.visits.map(visit => visit.total_time()).sorted()
+  [
+    ("committed", "{committed}"),
+    ("rolled back", "{run.visits.size - committed}"),
+    ("all ended by tick", "{run.now}"),
+    ("mean wait in line", mean(run.visits, visit => visit.line_wait)),
+    ("mean wait for locks", mean(run.visits, visit => visit.lock_wait)),
+    ("mean time from arrival to end", mean(run.visits, visit => visit.total_time())),
+    ("  median", percentile(times, 50)),
+    ("  95th percentile", percentile(times, 95)),
+    ("  longest", percentile(times, 100)),
+    ("mean blocked share, %", quotient(100 * run.blocked_ticks, run.held_ticks)),
+    ("shed for deadlock", "{run.deadlocks}"),
+  ]
+}
+
+fn mean(visits: [Visit], measure: fn(Visit) -> Int) -> Text {
+  quotient(visits.sum(visit => i128(measure(visit))), visits.size)
+}
+
+// To the nearest tenth, or "-" if there's nothing to divide by.
+pub fn quotient(total: i128, count: i128) -> Text {
+  if count == 0 { return "-" }
+  tenths = (total * 20 + count) / (count * 2)
+  "{tenths / 10}.{tenths % 10}"
+}
+
+// The least value that this share of them doesn't exceed.
+fn percentile(ascending: [Int], percent: Int) -> Text {
+  if ascending.is_empty() { return "-" }
+  "{ascending[(ascending.size * percent).ceil_div(100) - 1]}"
+}

@@ -1,0 +1,73 @@
+// Adds up a run's events: who ended when, and where they spent their time.
+import ./events { Event }
+import ./locks { Load }
+import ./script { Ticks }
+
+type Activity = in_line | working | blocked
+
+pub type Visit {
+  arrived_at: Ticks,
+  activity: Activity = :in_line,
+  // When the activity began. Once the transaction has ended, it's when that was.
+  pub readonly since: Ticks,
+  pub readonly line_wait: Int = 0,
+  pub readonly lock_wait: Int = 0,
+  pub readonly is_committed: Bool = false,
+}
+
+pub fn Visit.total_time(self) -> Int { @since - @arrived_at }
+
+fn Visit.switch_to(edit self, activity: Activity, now: Ticks) {
+  match @activity {
+    :in_line => @line_wait += now - @since
+    :blocked => @lock_wait += now - @since
+    :working => {}
+  }
+
+  (@activity, @since) = (activity, now)
+}
+
+pub type Tally {
+  pub readonly visits: List<Visit> = [],  // by ticket
+  pub readonly deadlocks: Int = 0,
+  pub readonly now: Ticks = 0,
+  load: Load = Load {},
+  // Each lock counts once for every tick that it's held.
+  pub readonly held_ticks: i128 = 0,
+  pub readonly blocked_ticks: i128 = 0,
+}
+
+pub fn Tally.new() -> Tally { Tally {} }
+
+// Adds one tick's events, and the load that it left.
+pub fn Tally.add(edit self, now: Ticks, happened: [Event], load: Load) {
+  @held_ticks += i128(@load.held) * (now - @now)
+  @blocked_ticks += i128(@load.blocked) * (now - @now)
+  (@now, @load) = (now, load)
+  for event in happened { @add_event(event) }
+}
+
+fn Tally.add_event(edit self, event: Event) {
+  if event.change is :arrived {
+    @visits.push(Visit { arrived_at: event.time, since: event.time })
+  }
+
+  edit visit = @visits[event.ticket]
+  match event.change {
+    :arrived => {}
+    :admitted(_) | :unblocked | :rolled_back(_, _) => visit.switch_to(:working, event.time)
+    :blocked(_) => visit.switch_to(:blocked, event.time)
+    :shed(:deadlock) => {
+      visit.switch_to(:in_line, event.time)
+      @deadlocks += 1
+    }
+    :committed(_, _) => {
+      visit.switch_to(:working, event.time)
+      visit.is_committed = true
+    }
+  }
+}
+
+pub fn Tally.committed_by(self, time: Ticks) -> Int {
+  @visits.count(visit => visit.is_committed and visit.since <= time)
+}
