@@ -6,6 +6,7 @@ import system
 import ./engine { ClockOverflow, Engine }
 import ./events { Event }
 import ./report
+import ./rush
 import ./script { Arrival, InvalidLine }
 import ./store { Batch, NameTaken }
 import ./tally { Tally }
@@ -17,6 +18,7 @@ type Command =
   | run(database: cli.File, script: cli.FileOrDash, Run)  // run a script, and save its commits
   | show(database: cli.File, Show)                        // print the records
   | check(script: cli.FileOrDash)                         // check a script for mistakes
+  | rush(Rush)                                            // print a script of a made-up arrival day
 
 data Run {
   trace: Bool,  // print each event
@@ -26,8 +28,15 @@ data Show {
   prefix: Text = "",  // only the keys that begin with this
 }
 
+data Rush {
+  students: u32 = 500,     // how many students arrive
+  ticks: rush.Span = 300,  // over how long a time
+  seed: Int = 1,           // another seed gives another day
+}
+
 Options is cli.Cli { command as "COMMAND" }
 Run is cli.Cli {}
+Rush is cli.Cli {}
 Show is cli.Cli { prefix as "--prefix TEXT" }
 
 data UnreadableScript { message: Text }
@@ -85,6 +94,11 @@ fn execute(command: Command) {
     :run(database, file, options) => run(database.path(), read_script(file), options)
     :show(database, options) => show(database.path(), options)
     :check(file) => Console.print(read_script(file).size.with_noun("transaction", "transactions"))
+    :rush(options) => for arrival in rush.arrival_day(
+      options.students, options.ticks, options.seed,
+    ) {
+      Console.print(arrival.line())
+    }
   }
 }
 

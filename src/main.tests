@@ -113,3 +113,11 @@ test "the summary says where the time went" with scenarios {
     expect run_command("run db -", input: "").exit_code == 0
   })
 }
+
+test "rush prints a script" with scenarios {
+  with_tool(() => {
+    day = run_command("rush --students 4 --ticks 9 --seed 3").stdout
+    expect run_command("check -", input: day).stdout == "12 transactions\n"
+    expect run_command("rush --ticks 0").exit_code == 2
+  })
+}
