@@ -3,6 +3,7 @@
 import random
 import ./engine { Engine }
 import ./events { Event }
+import ./policy { Policy }
 import ./records { Entry, Records }
 import ./script { Arrival, Step }
 
@@ -73,9 +74,17 @@ fn check_outcome(arrivals: [Arrival], history: [Event], final_records: Records) 
   expect ended.sorted() == List.filled_by(arrivals.size, ticket => ticket)
 }
 
-test "any rush keeps the rules" (seed: Int) {
+// Rule 1. The tests of the lock table check that the load is counted correctly.
+fn check_admissions(history: [Event], rules: Policy) {
+  for event in history {
+    if event.change is :admitted(load) { expect 100 * load.blocked <= rules.limit * load.held }
+  }
+}
+
+test "any rush keeps the rules" (seed: Int, rules: Policy) {
   arrivals = random_rush(seed)
-  var engine = Engine.new(arrivals, Map()), history = List<Event>()
+  var engine = Engine.new(rules, arrivals, Map()), history = List<Event>()
   while engine.tick() is some(happened) { history.append(happened) }
+  check_admissions(history, rules)
   check_outcome(arrivals, history, engine.records)
 }

@@ -3,6 +3,7 @@
 import ./events { Change, Event, ShedCause }
 import ./line { Line }
 import ./locks { Load, Locks, Mode }
+import ./policy { Policy }
 import ./records { Draft, Records }
 import ./script { Arrival, Step, Ticket, Ticks }
 
@@ -15,6 +16,7 @@ type Attempt { steps_done: Size = 0, draft: Draft = Draft.new() }
 type Turn = (Ticks, Ticket)
 
 pub type Engine {
+  policy: Policy,
   arrivals: List<Arrival>,
   pub readonly records: Records,
   line: Line,
@@ -26,8 +28,8 @@ pub type Engine {
 }
 
 // `arrivals` has to be in order of time.
-pub fn Engine.new(take arrivals: List<Arrival>, take records: Records) -> Engine {
-  Engine { arrivals, records, line: Line.new(0) }
+pub fn Engine.new(policy: Policy, take arrivals: List<Arrival>, take records: Records) -> Engine {
+  Engine { policy, arrivals, records, line: Line.new(0) }
 }
 
 pub fn Engine.load(self) -> Load { @locks.load }
@@ -59,8 +61,10 @@ fn Engine.report(edit self, ticket: Ticket, take change: Change) {
   @events.push(Event { time: @now, ticket, change })
 }
 
+fn Engine.is_over_limit(self) -> Bool { @policy.is_exceeded_by(@locks.load) }
+
 fn Engine.admit_waiting(edit self) {
-  while @line.choose(1, _ => true) is some(position) {
+  while not @is_over_limit() and @line.choose(1, _ => true) is some(position) {
     ticket = @admit(position)
     @take_step(ticket)
   }

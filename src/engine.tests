@@ -1,9 +1,10 @@
+import ./policy { admit_everyone }
 import ./script
 
 // Returns the trace, and the records at the end.
-fn play(text: Str) -> (List<Text>, Records) {
+fn play(text: Str, rules: Policy = admit_everyone) -> (List<Text>, Records) {
   arrivals = script.parse(text)
-  var engine = Engine.new(arrivals, Map()), trace = List<Text>()
+  var engine = Engine.new(rules, arrivals, Map()), trace = List<Text>()
   while engine.tick() is some(events) {
     trace.append(events.map(event => event.describe(arrivals)))
   }
@@ -40,4 +41,12 @@ test "a deadlock sheds the later arrival, whose writes count once" {
 test "the clock jumps over idle time, and doesn't wrap" {
   expect play("9223372036854775806 t a: work 1").0.last() == "9223372036854775807 a committed"
   expect play("9223372036854775806 t a: work 2") fails ClockOverflow {}
+}
+
+// From tick 1 to 9, b is blocked and holds one of the two locks.
+const half_blocked = "0 t a: set k 1; work 8\n0 t b: set j 1; set k 2\n3 u c: set other 1"
+
+test "nothing is admitted while the blocked share is over the limit" {
+  expect play(half_blocked, Policy { limit: 49 }).0.has("9 c admitted (0 of 2 locks blocked)")
+  expect play(half_blocked, Policy { limit: 50 }).0.has("3 c admitted (1 of 2 locks blocked)")
 }

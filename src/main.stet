@@ -5,6 +5,7 @@ import io
 import system
 import ./engine { ClockOverflow, Engine }
 import ./events { Event }
+import ./policy { Percent, Policy }
 import ./report
 import ./rush
 import ./script { Arrival, InvalidLine }
@@ -22,6 +23,11 @@ type Command =
 
 data Run {
   trace: Bool,  // print each event
+  control: Control,
+}
+
+data Control {
+  limit: Percent = 25,  // admit nothing while blocked transactions hold over N% of the locks
 }
 
 data Show {
@@ -36,8 +42,11 @@ data Rush {
 
 Options is cli.Cli { command as "COMMAND" }
 Run is cli.Cli {}
+Control is cli.Cli {}
 Rush is cli.Cli {}
 Show is cli.Cli { prefix as "--prefix TEXT" }
+
+fn Control.policy(self) -> Policy { Policy { limit: @limit } }
 
 data UnreadableScript { message: Text }
 
@@ -56,7 +65,8 @@ fn run(folder: Path, scripted: [Arrival], options: Run) {
     Console.print("skipping {scripted.size - arrivals.size} already committed")
   }
 
-  var machine = Engine.new(arrivals, database.contents.records), totals = Tally.new()
+  var machine = Engine.new(options.control.policy(), arrivals, database.contents.records)
+  var totals = Tally.new()
   while machine.tick() is some(happened) {
     totals.add(machine.now, happened, machine.load())
 

@@ -1,0 +1,21 @@
+// The settings that decide who is admitted.
+import ./locks { Load }
+
+pub type Percent = Int where 0 <= it <= 100
+
+// `limit` is the largest share of the locks that blocked transactions may hold.
+pub data Policy { limit: Percent }
+
+// No share exceeds 100%, so this holds nobody back.
+pub const admit_everyone = Policy { limit: 100 }
+
+pub fn Policy.is_exceeded_by(self, load: Load) -> Bool {
+  i128(load.blocked) * 100 > i128(load.held) * @limit
+}
+
+test "a share that's exactly at the limit doesn't exceed it" {
+  expect not Policy { limit: 25 }.is_exceeded_by(Load { held: 4, blocked: 1 })
+  expect Policy { limit: 24 }.is_exceeded_by(Load { held: 4, blocked: 1 })
+  expect not Policy { limit: 0 }.is_exceeded_by(Load { held: 0, blocked: 0 })
+  expect not admit_everyone.is_exceeded_by(Load { held: 4, blocked: 4 })
+}
