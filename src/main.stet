@@ -5,11 +5,12 @@ import io
 import system
 import ./engine { ClockOverflow, Engine }
 import ./events { Event }
-import ./policy { Percent, Policy }
+import ./policy { Percent, Policy, admit_everyone }
+import ./records { Records }
 import ./report
 import ./rush
 import ./script { Arrival, InvalidLine }
-import ./store { Batch, NameTaken }
+import ./store { Batch, Contents, NameTaken }
 import ./tally { Tally }
 
 // A locking record engine that admits, postpones or sheds transactions during a rush.
@@ -17,12 +18,18 @@ data Options { command: Command }
 
 type Command =
   | run(database: cli.File, script: cli.FileOrDash, Run)  // run a script, and save its commits
-  | show(database: cli.File, Show)                        // print the records
-  | check(script: cli.FileOrDash)                         // check a script for mistakes
-  | rush(Rush)                                            // print a script of a made-up arrival day
+  | compare(script: cli.FileOrDash, Compare)  // compare with admitting everyone, and save nothing
+  | show(database: cli.File, Show)  // print the records
+  | check(script: cli.FileOrDash)  // check a script for mistakes
+  | rush(Rush)  // print a script of a made-up arrival day
 
 data Run {
   trace: Bool,  // print each event
+  control: Control,
+}
+
+data Compare {
+  from: cli.File?,  // start from this database's records
   control: Control,
 }
 
@@ -42,6 +49,7 @@ data Rush {
 
 Options is cli.Cli { command as "COMMAND" }
 Run is cli.Cli {}
+Compare is cli.Cli { from as "--from DATABASE" }
 Control is cli.Cli {}
 Rush is cli.Cli {}
 Show is cli.Cli { prefix as "--prefix TEXT" }
@@ -58,13 +66,18 @@ fn read_script(file: cli.FileOrDash) -> List<Arrival> {
   script.parse(contents.utf8() else fail UnreadableScript { message: "the script isn't UTF-8" })
 }
 
-fn run(folder: Path, scripted: [Arrival], options: Run) {
-  var database = store.open(folder)
-  arrivals = database.contents.uncommitted(scripted)
+fn skip_committed(scripted: [Arrival], saved: Contents) -> List<Arrival> {
+  arrivals = saved.uncommitted(scripted)
   if arrivals.size < scripted.size {
     Console.print("skipping {scripted.size - arrivals.size} already committed")
   }
 
+  arrivals
+}
+
+fn run(folder: Path, scripted: [Arrival], options: Run) {
+  var database = store.open(folder)
+  arrivals = skip_committed(scripted, database.contents)
   var machine = Engine.new(options.control.policy(), arrivals, database.contents.records)
   var totals = Tally.new()
   while machine.tick() is some(happened) {
@@ -92,6 +105,21 @@ fn commits_in(happened: [Event], arrivals: [Arrival]) -> Batch {
   batch
 }
 
+fn compare(scripted: [Arrival], options: Compare) {
+  saved = if options.from is some(folder) { store.read(folder.path()) } else { Contents.empty() }
+  arrivals = skip_committed(scripted, saved)
+  controlled = rehearse(options.control.policy(), arrivals, saved.records)
+  everyone = rehearse(admit_everyone, arrivals, saved.records)
+  Console.print(report.comparison(controlled, everyone).trim_end())
+}
+
+// Runs a script in memory.
+fn rehearse(rules: Policy, arrivals: [Arrival], start: Records) -> Tally {
+  var machine = Engine.new(rules, arrivals, start), totals = Tally.new()
+  while machine.tick() is some(happened) { totals.add(machine.now, happened, machine.load()) }
+  totals
+}
+
 fn show(folder: Path, options: Show) {
   saved = store.read(folder).records
   for key in saved.keys().filter(key => key.starts_with(options.prefix)).sorted() {
@@ -102,6 +130,7 @@ fn show(folder: Path, options: Show) {
 fn execute(command: Command) {
   match command {
     :run(database, file, options) => run(database.path(), read_script(file), options)
+    :compare(file, options) => compare(read_script(file), options)
     :show(database, options) => show(database.path(), options)
     :check(file) => Console.print(read_script(file).size.with_noun("transaction", "transactions"))
     :rush(options) => for arrival in rush.arrival_day(

@@ -121,3 +121,31 @@ test "rush prints a script" with scenarios {
     expect run_command("rush --ticks 0").exit_code == 2
   })
 }
+
+// The numbers in a table's row.
+fn row(output: Str, label: Str) -> List<F64> {
+  line = output.lines().first_where(line => line.starts_with(label)) else panic("no row {label}")
+  line.trim_prefix(label).words().filter_map(word => word.to_float())
+}
+
+test "compare shows both policies side by side" with scenarios {
+  with_tool(() => {
+    input = "0 t a: set k 1; work 8\n0 t b: set j 1; set k 2\n3 u c: set other 1"
+    output = run_command("compare - --limit 49", input: input).stdout
+    expect output.words().list()[..4] == ["admission", "control", "admit", "everyone"]
+    expect row(output, "mean wait in line") == [2.0, 0.0]
+    expect row(output, "committed by tick 5") == [0.0, 1.0]
+    expect row(output, "committed by tick 10") == [3.0, 3.0]
+    expect run_command("compare two --limit 101").exit_code == 2
+  })
+}
+
+test "compare starts from a database's records, and leaves them alone" with scenarios {
+  with_tool(() => {
+    expect run_command("run db -", input: "0 t early: add beds 1").exit_code == 0
+    expect row(run_command("compare two").stdout, "rolled back") == [1.0, 1.0]
+    expect row(run_command("compare two --from db").stdout, "rolled back") == [2.0, 2.0]
+    expect run_command("compare digits --from db").exit_code == 0
+    expect run_command("show db").stdout == "beds 1\n"
+  })
+}

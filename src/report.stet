@@ -6,6 +6,21 @@ pub fn summary(run: Tally) -> Text {
   unicode.format_table(measures(run).map(((label, value)) => [label, value]), [:left, :right])
 }
 
+// Two runs of one script side by side, and then how far each had got at four times along the way.
+pub fn comparison(controlled: Tally, everyone: Tally) -> Text {
+  var rows: List<List<Text>> = [["", "admission control", "admit everyone"]]
+  others = measures(everyone)
+  for index, (label, value) in measures(controlled) { rows.push([label, value, others[index].1]) }
+
+  first_end = min(controlled.now, everyone.now)
+  for time in Set.of([first_end / 4, first_end / 2, first_end - first_end / 4, first_end]) {
+    counts = [controlled.committed_by(time), everyone.committed_by(time)]
+    rows.push(["committed by tick {time}", "{counts[0]}", "{counts[1]}"])
+  }
+
+  unicode.format_table(rows, [:left, :right, :right])
+}
+
 // The label and the value of each row, for a run that has ended.
 fn measures(run: Tally) -> List<(Text, Text)> {
   committed = run.committed_by(run.now)
