@@ -1,0 +1,45 @@
+// How many of a type would be let in on top of those that are running.
+fn room_for(kind: Str, known: Forecast) -> Int {
+  var trial = copy known, count = 0
+  while not trial.is_risky(kind) {
+    trial.note_start(kind)
+    count += 1
+  }
+
+  count
+}
+
+fn Forecast.meet(edit self, a: Str, b: Str, times: Int, collide: Bool) {
+  for _ in 0..times {
+    @note_start(a)
+    @note_start(b)
+    if collide { @note_collision(a, b) }
+    @note_stop(a)
+    @note_stop(b)
+  }
+}
+
+test "unknown work is let in a few at a time, and harmless work by the hundred" {
+  var known = Forecast.new()
+  expect room_for("id", known) == 9
+  known.meet("id", "id", 248, false)
+  expect room_for("id", known) == 257 and known.lessons() == []
+}
+
+test "a type is held back only by the types that it collides with" {
+  var known = Forecast.new()
+  known.meet("housing", "billing", 50, true)
+  known.meet("id", "housing", 50, false)
+  for _ in 0..2 { known.note_start("housing") }
+  expect known.is_risky("billing") and not known.is_risky("id")
+  expect known.lessons() == [Lesson { first: "billing", second: "housing", rate: 51.0 / 58.0 }]
+}
+
+test "the forecast follows a change in the work, in either direction" {
+  var known = Forecast.new()
+  known.meet("t", "t", 10_000, false)
+  known.meet("t", "t", 500, true)
+  expect room_for("t", known) == 2
+  known.meet("t", "t", 1000, false)
+  expect room_for("t", known) > 15
+}
