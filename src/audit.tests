@@ -3,7 +3,7 @@
 import random
 import ./engine { Engine }
 import ./events { Event }
-import ./policy { Policy }
+import ./policy { Percent, Policy }
 import ./records { Entry, Records }
 import ./script { Arrival, Step }
 
@@ -81,10 +81,30 @@ fn check_admissions(history: [Event], rules: Policy) {
   }
 }
 
-test "any rush keeps the rules" (seed: Int, rules: Policy) {
+// Rules 2 and 3. Overtakes are counted by the original order of arrival, over all stays in line.
+fn check_line(history: [Event], rules: Policy) {
+  var waiting = Set<Int>(), overtaken = Map<Int, Int>()
+  for event in history {
+    if event.change is :arrived | :shed(_) { expect waiting.add(event.ticket) }
+    if event.change is :admitted(_) {
+      expect waiting.swap_remove(event.ticket)
+      for ticket in waiting {
+        if ticket < event.ticket { overtaken.increment(ticket) }
+      }
+    }
+  }
+
+  expect overtaken.all((_, count) => count <= rules.max_overtakes)
+}
+
+type Overtakes = Int where 0 <= it <= 8
+
+test "any rush keeps the rules" (seed: Int, limit: Percent, max_overtakes: Overtakes) {
+  rules = Policy { limit, max_overtakes, avoids_collisions: each(false, true) }
   arrivals = random_rush(seed)
   var engine = Engine.new(rules, arrivals, Map()), history = List<Event>()
   while engine.tick() is some(happened) { history.append(happened) }
   check_admissions(history, rules)
+  check_line(history, rules)
   check_outcome(arrivals, history, engine.records)
 }

@@ -1,11 +1,15 @@
 // Runs a script's transactions on the made-up clock, under strict two-phase locking. It uses no
 // files: the caller saves the commits that each tick reports.
-import ./events { Change, Event, ShedCause }
+import ./events { Change, Delay, Event, ShedCause }
+import ./forecast { Forecast }
 import ./line { Line }
 import ./locks { Load, Locks, Mode }
 import ./policy { Policy }
 import ./records { Draft, Records }
 import ./script { Arrival, Step, Ticket, Ticks }
+
+// Only this many at the front of the line are considered, so that a long line costs no more time.
+const lookahead = 64
 
 pub type ClockOverflow {}
 
@@ -22,6 +26,7 @@ pub type Engine {
   line: Line,
   pub readonly now: Ticks = 0,
   locks: Locks = Locks.new(),
+  pub readonly forecast: Forecast = Forecast.new(),
   running: Map<Ticket, Attempt> = Map(),
   turns: Heap<Turn> = Heap(),
   events: List<Event> = [],
@@ -29,7 +34,7 @@ pub type Engine {
 
 // `arrivals` has to be in order of time.
 pub fn Engine.new(policy: Policy, take arrivals: List<Arrival>, take records: Records) -> Engine {
-  Engine { policy, arrivals, records, line: Line.new(0) }
+  Engine { policy, arrivals, records, line: Line.new(policy.max_overtakes) }
 }
 
 pub fn Engine.load(self) -> Load { @locks.load }
@@ -43,9 +48,11 @@ pub fn Engine.tick(edit self) -> List<Event>? fails ClockOverflow {
   }
 
   @now = time
+  first_new = @line.overtaken.size
   while @next_arrival_time() == time { @report(@line.join(), :arrived) }
   @take_turns()
   @admit_waiting()
+  @report_postponed(first_new)
   replace(edit @events, [])
 }
 
@@ -63,8 +70,29 @@ fn Engine.report(edit self, ticket: Ticket, take change: Change) {
 
 fn Engine.is_over_limit(self) -> Bool { @policy.is_exceeded_by(@locks.load) }
 
+fn Engine.is_welcome(self, ticket: Ticket) -> Bool {
+  not @policy.avoids_collisions or not @forecast.is_risky(@arrivals[ticket].kind)
+}
+
+fn Engine.delay(self, ticket: Ticket) -> Delay {
+  if @is_over_limit() { return :over_limit }
+  if @is_welcome(ticket) { :others_first } else { :likely_collision }
+}
+
+// This tick's arrivals are at the back of the line, if they're still in it.
+fn Engine.report_postponed(edit self, first_new: Ticket) {
+  var start = @line.waiting.size
+  while start > 0 and @line.waiting[start - 1] >= first_new { start -= 1 }
+  for position in start..@line.waiting.size {
+    ticket = @line.waiting[position]
+    @report(ticket, :postponed(@delay(ticket)))
+  }
+}
+
+// Each one takes its first step at once, so that the next decision sees its lock.
 fn Engine.admit_waiting(edit self) {
-  while not @is_over_limit() and @line.choose(1, _ => true) is some(position) {
+  while not @is_over_limit() {
+    position = @line.choose(lookahead, ticket => @is_welcome(ticket)) else break
     ticket = @admit(position)
     @take_step(ticket)
   }
@@ -74,6 +102,7 @@ fn Engine.admit(edit self, position: Size) -> Ticket {
   ticket = @line.admit(position)
   @report(ticket, :admitted(@locks.load))
   @running[ticket] = Attempt {}
+  if @policy.avoids_collisions { @forecast.note_start(@arrivals[ticket].kind) }
   ticket
 }
 
@@ -117,6 +146,11 @@ fn Engine.take_step(edit self, ticket: Ticket) {
 
 fn Engine.block(edit self, ticket: Ticket, key: Str) {
   @report(ticket, :blocked(key))
+  if @policy.avoids_collisions {
+    for rival in @locks.rivals(ticket) {
+      @forecast.note_collision(@arrivals[ticket].kind, @arrivals[rival].kind)
+    }
+  }
 
   // The latest arrival gives way, so the earliest always gets through.
   while @locks.find_deadlock(ticket) is some(ring) {
@@ -142,6 +176,7 @@ fn Engine.shed(edit self, ticket: Ticket, cause: ShedCause) {
 // Drops the attempt with its draft, and passes its locks on.
 fn Engine.stop(edit self, ticket: Ticket, take change: Change) {
   @running.swap_remove(ticket)
+  if @policy.avoids_collisions { @forecast.note_stop(@arrivals[ticket].kind) }
   @report(ticket, change)
   for unblocked in @locks.release(ticket) {
     @report(unblocked, :unblocked)

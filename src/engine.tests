@@ -50,3 +50,14 @@ test "nothing is admitted while the blocked share is over the limit" {
   expect play(half_blocked, Policy { limit: 49 }).0.has("9 c admitted (0 of 2 locks blocked)")
   expect play(half_blocked, Policy { limit: 50 }).0.has("3 c admitted (1 of 2 locks blocked)")
 }
+
+test "a type that keeps colliding is postponed, and another overtakes it if that's allowed" {
+  var text = ""
+  for number in 0..40 { text.add("0 housing h{number}: add beds 1; work 9\n") }
+  text.add("0 id card: set card 1")
+  max_overtakes = each(0, 5)
+  (trace, _) = play(text, Policy { limit: 100, max_overtakes, avoids_collisions: true })
+  expect trace.has("0 h39 postponed (likely to collide)")
+  expect trace.has("0 card postponed (earlier arrivals go first)") == (max_overtakes == 0)
+  expect trace.has("1 card committed") == (max_overtakes == 5)
+}

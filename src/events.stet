@@ -7,12 +7,19 @@ pub data Event { time: Ticks, ticket: Ticket, change: Change }
 
 pub type Change =
   | arrived
-  | admitted(load: Load)  // the load just before
+  | postponed(reason: Delay)  // it wasn't admitted in the tick that it arrived
+  | admitted(load: Load)      // the load just before
   | blocked(key: Text)
   | unblocked
   | shed(cause: ShedCause)
   | committed(writes: List<Entry>, reads: List<Entry>)
   | rolled_back(step: Step, refusal: Refusal)
+
+pub table Delay    | message: Str {
+  over_limit       | "the blocked share is over its limit"
+  likely_collision | "likely to collide"
+  others_first     | "earlier arrivals go first"
+}
 
 pub type ShedCause = deadlock
 
@@ -20,6 +27,7 @@ pub type ShedCause = deadlock
 pub fn Event.describe(self, arrivals: [Arrival]) -> Text {
   description = match @change {
     :arrived => "arrived ({arrivals[@ticket].kind})"
+    :postponed(reason) => "postponed ({reason.message})"
     :admitted(load) => "admitted ({load.blocked} of {load.held} locks blocked)"
     :blocked(key) => "blocked on {key}"
     :unblocked => "unblocked"

@@ -111,6 +111,21 @@ pub fn Locks.is_blocked(self, ticket: Ticket) -> Bool {
   @owners.get(ticket) is some(owner) and owner.awaited is not none
 }
 
+// Returns the holders and the earlier waiters that a blocked transaction's request conflicts with.
+pub fn Locks.rivals(self, ticket: Ticket) -> List<Ticket> {
+  key = @owners.get(ticket)?.awaited else return []
+  lock = @by_key[key]
+  mode = lock.waiters.filter(waiter => waiter.ticket == ticket)[0].mode
+  var rivals = if conflicts(lock.mode, mode) { lock.holders.keys() } else { [] }
+  rivals.retain(holder => holder != ticket)
+  for waiter in lock.waiters {
+    if waiter.ticket == ticket { break }
+    if conflicts(waiter.mode, mode) { rivals.push_unique(waiter.ticket) }
+  }
+
+  rivals
+}
+
 // Returns the transactions in a deadlock that this one is part of, if there is one.
 //
 // The search follows only a lock's holders, and not its earlier waiters, since those are waiting

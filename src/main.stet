@@ -5,6 +5,7 @@ import io
 import system
 import ./engine { ClockOverflow, Engine }
 import ./events { Event }
+import ./forecast { Forecast }
 import ./policy { Percent, Policy, admit_everyone }
 import ./records { Records }
 import ./report
@@ -35,6 +36,7 @@ data Compare {
 
 data Control {
   limit: Percent = 25,  // admit nothing while blocked transactions hold over N% of the locks
+  overtakes: u32 = 20,  // how many times a transaction in line may be overtaken
 }
 
 data Show {
@@ -54,7 +56,9 @@ Control is cli.Cli {}
 Rush is cli.Cli {}
 Show is cli.Cli { prefix as "--prefix TEXT" }
 
-fn Control.policy(self) -> Policy { Policy { limit: @limit } }
+fn Control.policy(self) -> Policy {
+  Policy { limit: @limit, max_overtakes: @overtakes, avoids_collisions: true }
+}
 
 data UnreadableScript { message: Text }
 
@@ -91,7 +95,7 @@ fn run(folder: Path, scripted: [Arrival], options: Run) {
     }
   }
 
-  Console.print(report.summary(totals).trim_end())
+  print_tables(report.summary(totals), machine.forecast)
 }
 
 fn commits_in(happened: [Event], arrivals: [Arrival]) -> Batch {
@@ -108,16 +112,20 @@ fn commits_in(happened: [Event], arrivals: [Arrival]) -> Batch {
 fn compare(scripted: [Arrival], options: Compare) {
   saved = if options.from is some(folder) { store.read(folder.path()) } else { Contents.empty() }
   arrivals = skip_committed(scripted, saved)
-  controlled = rehearse(options.control.policy(), arrivals, saved.records)
-  everyone = rehearse(admit_everyone, arrivals, saved.records)
-  Console.print(report.comparison(controlled, everyone).trim_end())
+  (controlled, learned) = rehearse(options.control.policy(), arrivals, saved.records)
+  (everyone, _) = rehearse(admit_everyone, arrivals, saved.records)
+  print_tables(report.comparison(controlled, everyone), learned)
+}
+
+fn print_tables(measures: Str, learned: Forecast) {
+  Console.print((measures + report.collisions(learned.lessons())).trim_end())
 }
 
 // Runs a script in memory.
-fn rehearse(rules: Policy, arrivals: [Arrival], start: Records) -> Tally {
+fn rehearse(rules: Policy, arrivals: [Arrival], start: Records) -> (Tally, Forecast) {
   var machine = Engine.new(rules, arrivals, start), totals = Tally.new()
   while machine.tick() is some(happened) { totals.add(machine.now, happened, machine.load()) }
-  totals
+  (totals, machine.forecast)
 }
 
 fn show(folder: Path, options: Show) {

@@ -103,7 +103,11 @@ test "the summary says where the time went" with scenarios {
       95th percentile                 5
       longest                         5
     mean blocked share, %          30.0
+    postponed on arrival              0
     shed for deadlock                 0
+
+    types that collide  per 100 meetings
+    t with t                        22.2
 
     """
 

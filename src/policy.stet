@@ -3,8 +3,11 @@ import ./locks { Load }
 
 pub type Percent = Int where 0 <= it <= 100
 
-// `limit` is the largest share of the locks that blocked transactions may hold.
-pub data Policy { limit: Percent }
+pub data Policy {
+  limit: Percent,  // the largest share of the locks that blocked transactions may hold
+  max_overtakes: Size = 0,
+  avoids_collisions: Bool = false,  // whether to postpone work that's likely to collide
+}
 
 // No share exceeds 100%, so this holds nobody back.
 pub const admit_everyone = Policy { limit: 100 }

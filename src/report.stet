@@ -1,5 +1,6 @@
 // The tables that are printed after a run.
 import unicode
+import ./forecast { Lesson }
 import ./tally { Tally, Visit }
 
 pub fn summary(run: Tally) -> Text {
@@ -21,6 +22,17 @@ pub fn comparison(controlled: Tally, everyone: Tally) -> Text {
   unicode.format_table(rows, [:left, :right, :right])
 }
 
+// A table to follow the others, or nothing if no types collided.
+pub fn collisions(lessons: [Lesson]) -> Text {
+  if lessons.is_empty() { return "" }
+  var rows: List<List<Text>> = [["types that collide", "per 100 meetings"]]
+  for lesson in lessons {
+    rows.push(["{lesson.first} with {lesson.second}", (100.0 * lesson.rate).to_fixed(1)])
+  }
+
+  "\n" + unicode.format_table(rows, [:left, :right])
+}
+
 // The label and the value of each row, for a run that has ended.
 fn measures(run: Tally) -> List<(Text, Text)> {
   committed = run.committed_by(run.now)
@@ -36,6 +48,7 @@ fn measures(run: Tally) -> List<(Text, Text)> {
     ("  95th percentile", percentile(times, 95)),
     ("  longest", percentile(times, 100)),
     ("mean blocked share, %", quotient(100 * run.blocked_ticks, run.held_ticks)),
+    ("postponed on arrival", "{run.postponed}"),
     ("shed for deadlock", "{run.deadlocks}"),
   ]
 }

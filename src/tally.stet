@@ -29,6 +29,7 @@ fn Visit.switch_to(edit self, activity: Activity, now: Ticks) {
 
 pub type Tally {
   pub readonly visits: List<Visit> = [],  // by ticket
+  pub readonly postponed: Int = 0,
   pub readonly deadlocks: Int = 0,
   pub readonly now: Ticks = 0,
   load: Load = Load {},
@@ -55,6 +56,7 @@ fn Tally.add_event(edit self, event: Event) {
   edit visit = @visits[event.ticket]
   match event.change {
     :arrived => {}
+    :postponed(_) => @postponed += 1
     :admitted(_) | :unblocked | :rolled_back(_, _) => visit.switch_to(:working, event.time)
     :blocked(_) => visit.switch_to(:blocked, event.time)
     :shed(:deadlock) => {
