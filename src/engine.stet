@@ -28,6 +28,8 @@ pub type Engine {
   locks: Locks = Locks.new(),
   pub readonly forecast: Forecast = Forecast.new(),
   running: Map<Ticket, Attempt> = Map(),
+  // For each one in line that was shed, the rival that it's letting finish.
+  giving_way: Map<Ticket, Ticket> = Map(),
   turns: Heap<Turn> = Heap(),
   events: List<Event> = [],
 }
@@ -51,6 +53,7 @@ pub fn Engine.tick(edit self) -> List<Event>? fails ClockOverflow {
   first_new = @line.overtaken.size
   while @next_arrival_time() == time { @report(@line.join(), :arrived) }
   @take_turns()
+  while @shed_overload() { @take_turns() }
   @admit_waiting()
   @report_postponed(first_new)
   replace(edit @events, [])
@@ -71,7 +74,9 @@ fn Engine.report(edit self, ticket: Ticket, take change: Change) {
 fn Engine.is_over_limit(self) -> Bool { @policy.is_exceeded_by(@locks.load) }
 
 fn Engine.is_welcome(self, ticket: Ticket) -> Bool {
-  not @policy.avoids_collisions or not @forecast.is_risky(@arrivals[ticket].kind)
+  if not @policy.avoids_collisions { return true }
+  if @giving_way.get(ticket) is some(rival) and @running.has(rival) { return false }
+  not @forecast.is_risky(@arrivals[ticket].kind)
 }
 
 fn Engine.delay(self, ticket: Ticket) -> Delay {
@@ -101,6 +106,7 @@ fn Engine.admit_waiting(edit self) {
 fn Engine.admit(edit self, position: Size) -> Ticket {
   ticket = @line.admit(position)
   @report(ticket, :admitted(@locks.load))
+  @giving_way.swap_remove(ticket)
   @running[ticket] = Attempt {}
   if @policy.avoids_collisions { @forecast.note_start(@arrivals[ticket].kind) }
   ticket
@@ -165,9 +171,31 @@ fn Engine.commit(edit self, ticket: Ticket) {
   @stop(ticket, :committed(writes, draft.reads))
 }
 
+// While the share is over its limit, sheds blocked transactions that hold others up, the latest
+// arrivals first. Returns whether it shed any. The earliest arrival that's running is spared, so
+// that one transaction always gets through.
+fn Engine.shed_overload(edit self) -> Bool {
+  if not @is_over_limit() { return false }
+  var has_shed = false
+  for ticket in reverse @locks.obstructors().sorted() {
+    if not @is_over_limit() { break }
+    if @locks.is_obstructing(ticket) and @running.any((other, _) => other < ticket) {
+      @shed(ticket, :overload)
+      has_shed = true
+    }
+  }
+
+  has_shed
+}
+
 // Only a blocked transaction is shed, so it has no turn to cancel.
 fn Engine.shed(edit self, ticket: Ticket, cause: ShedCause) {
   require @locks.is_blocked(ticket)
+
+  // If it came back at once, it would only meet the same rival again.
+  if @policy.avoids_collisions and @locks.rivals(ticket).first() is some(rival) {
+    @giving_way[ticket] = rival
+  }
 
   @stop(ticket, :shed(cause))
   @line.rejoin(ticket)

@@ -61,3 +61,35 @@ test "a type that keeps colliding is postponed, and another overtakes it if that
   expect trace.has("0 card postponed (earlier arrivals go first)") == (max_overtakes == 0)
   expect trace.has("1 card committed") == (max_overtakes == 5)
 }
+
+// c waits for b, which waits for a.
+const chain = """
+  0 t a: set x 1; work 9
+  0 t b: add y 1; set x 2
+  0 t c: work 2; read y
+  """
+
+test "a blocked transaction that holds another up is shed, and its write isn't seen" {
+  (trace, records) = play(chain, Policy { limit: 25, avoids_collisions: true })
+  expect trace.has("2 b shed (overload)") and trace.has("3 c committed (read no y)")
+  expect trace.has("10 b admitted (0 of 0 locks blocked)")
+  expect records == Map.of_pairs([("x", "2"), ("y", "1")])
+}
+
+test "shed work goes back ahead of those who arrived after it" {
+  text = chain + "\n2 t d: work 1"
+  (trace, _) = play(text, Policy { limit: 25, avoids_collisions: true })
+  admitted = trace.filter(line => line.contains("admitted")).map(line => line.words().list()[1])
+  expect admitted == ["a", "b", "c", "b", "d"]
+}
+
+test "nothing is shed at or under the limit" {
+  (trace, _) = play(chain, Policy { limit: 50, avoids_collisions: true })
+  expect not trace.any(line => line.contains("shed"))
+}
+
+test "the earliest arrival that's running is never shed" {
+  text = "0 t b: add y 1; set x 2\n0 t a: set x 1; work 9\n0 t c: work 2; read y"
+  (trace, _) = play(text, Policy { limit: 25, avoids_collisions: true })
+  expect trace.has("2 c blocked on y") and not trace.any(line => line.contains("shed"))
+}

@@ -21,7 +21,7 @@ pub table Delay    | message: Str {
   others_first     | "earlier arrivals go first"
 }
 
-pub type ShedCause = deadlock
+pub type ShedCause = deadlock | overload
 
 // The event as a line of the trace.
 pub fn Event.describe(self, arrivals: [Arrival]) -> Text {
@@ -31,7 +31,7 @@ pub fn Event.describe(self, arrivals: [Arrival]) -> Text {
     :admitted(load) => "admitted ({load.blocked} of {load.held} locks blocked)"
     :blocked(key) => "blocked on {key}"
     :unblocked => "unblocked"
-    :shed(:deadlock) => "shed (deadlock)"
+    :shed(cause) => "shed ({cause.name})"
     :committed(_, reads) if reads.is_empty() => "committed"
     :committed(_, reads) => "committed (read {reads.map(describe_read).join("; ")})"
     :rolled_back(step, refusal) => "rolled back ({step.spelling()}: {refusal.message})"

@@ -52,6 +52,7 @@ pub data Load { held: Int = 0, blocked: Int = 0 }
 
 pub type Locks {
   by_key: Map<Text, Lock> = Map(),
+  contested: Set<Text> = Set(),  // the keys that have waiters
   owners: Map<Ticket, Owner> = Map(),
   pub readonly load: Load = Load {},
 }
@@ -63,6 +64,7 @@ pub fn Locks.new() -> Locks { Locks {} }
 pub fn Locks.acquire(edit self, ticket: Ticket, key: Str, mode: Mode) -> Bool {
   is_granted = @by_key.get_or_insert(key, Lock {}).request(Request { ticket, mode })
   if is_granted { @note_grant(ticket, key) } else { @note_wait(ticket, key) }
+  if not is_granted { @contested.add(key) }
   is_granted
 }
 
@@ -91,6 +93,7 @@ fn Locks.pass_on(edit self, key: Str, edit unblocked: List<Ticket>) {
     unblocked.push(ticket)
   }
 
+  if @by_key[key].waiters.is_empty() { @contested.swap_remove(key) }
   if @by_key[key].holders.is_empty() { @by_key.swap_remove(key) }
 }
 
@@ -109,6 +112,19 @@ fn Locks.note_wait(edit self, ticket: Ticket, key: Str) {
 
 pub fn Locks.is_blocked(self, ticket: Ticket) -> Bool {
   @owners.get(ticket) is some(owner) and owner.awaited is not none
+}
+
+// Whether the transaction is blocked, and yet holds a lock that another is waiting for.
+pub fn Locks.is_obstructing(self, ticket: Ticket) -> Bool {
+  @is_blocked(ticket) and @owners[ticket].keys.any(key => {
+    @by_key[key].waiters.any(waiter => waiter.ticket != ticket)
+  })
+}
+
+pub fn Locks.obstructors(self) -> List<Ticket> {
+  var holders = Set<Ticket>()
+  for key in @contested { holders.add_all(@by_key[key].holders) }
+  holders.keys().filter(holder => @is_obstructing(holder))
 }
 
 // Returns the holders and the earlier waiters that a blocked transaction's request conflicts with.

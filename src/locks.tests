@@ -54,6 +54,14 @@ test "a deadlock is found through a waiter that's ahead in the queue" {
   expect not locks.acquire(0, "b", :shared) and locks.find_deadlock(0) is not none
 }
 
+test "only a blocked transaction that others wait for is obstructing" {
+  var locks = Locks.new()
+  for ticket, key in ["a", "b", "c"] { expect locks.acquire(ticket, key, :exclusive) }
+  expect not locks.acquire(1, "a", :shared) and locks.obstructors() == []
+  expect not locks.acquire(2, "b", :shared) and locks.obstructors() == [1]
+  expect locks.release(2) == [] and locks.obstructors() == []
+}
+
 type FewTickets = Int where 0 <= it < 5
 type FewKeys = a | b | c
 type Action = acquire(FewTickets, FewKeys, Mode) | release(FewTickets)

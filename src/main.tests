@@ -104,6 +104,7 @@ test "the summary says where the time went" with scenarios {
       longest                         5
     mean blocked share, %          30.0
     postponed on arrival              0
+    shed for overload                 0
     shed for deadlock                 0
 
     types that collide  per 100 meetings

@@ -49,6 +49,7 @@ fn measures(run: Tally) -> List<(Text, Text)> {
     ("  longest", percentile(times, 100)),
     ("mean blocked share, %", quotient(100 * run.blocked_ticks, run.held_ticks)),
     ("postponed on arrival", "{run.postponed}"),
+    ("shed for overload", "{run.overloads}"),
     ("shed for deadlock", "{run.deadlocks}"),
   ]
 }

@@ -31,6 +31,7 @@ pub type Tally {
   pub readonly visits: List<Visit> = [],  // by ticket
   pub readonly postponed: Int = 0,
   pub readonly deadlocks: Int = 0,
+  pub readonly overloads: Int = 0,
   pub readonly now: Ticks = 0,
   load: Load = Load {},
   // Each lock counts once for every tick that it's held.
@@ -59,9 +60,12 @@ fn Tally.add_event(edit self, event: Event) {
     :postponed(_) => @postponed += 1
     :admitted(_) | :unblocked | :rolled_back(_, _) => visit.switch_to(:working, event.time)
     :blocked(_) => visit.switch_to(:blocked, event.time)
-    :shed(:deadlock) => {
+    :shed(cause) => {
       visit.switch_to(:in_line, event.time)
-      @deadlocks += 1
+      match cause {
+        :deadlock => @deadlocks += 1
+        :overload => @overloads += 1
+      }
     }
     :committed(_, _) => {
       visit.switch_to(:working, event.time)
