@@ -11,6 +11,9 @@ import ./script { Arrival, Step, Ticket, Ticks }
 // Only this many at the front of the line are considered, so that a long line costs no more time.
 const lookahead = 64
 
+// A wait behind more holders or waiters than this teaches the forecast nothing more.
+const max_rivals = 16
+
 pub type ClockOverflow {}
 
 // One try at a transaction, from its admission until it ends or is shed.
@@ -153,7 +156,7 @@ fn Engine.take_step(edit self, ticket: Ticket) {
 fn Engine.block(edit self, ticket: Ticket, key: Str) {
   @report(ticket, :blocked(key))
   if @policy.avoids_collisions {
-    for rival in @locks.rivals(ticket) {
+    for rival in @locks.rivals(ticket, max_rivals) {
       @forecast.note_collision(@arrivals[ticket].kind, @arrivals[rival].kind)
     }
   }
@@ -193,7 +196,7 @@ fn Engine.shed(edit self, ticket: Ticket, cause: ShedCause) {
   require @locks.is_blocked(ticket)
 
   // If it came back at once, it would only meet the same rival again.
-  if @policy.avoids_collisions and @locks.rivals(ticket).first() is some(rival) {
+  if @policy.avoids_collisions and @locks.rivals(ticket, max_rivals).first() is some(rival) {
     @giving_way[ticket] = rival
   }
 

@@ -44,7 +44,7 @@ fn Lock.grant_next(edit self) -> Ticket? {
 }
 
 // What one transaction holds, and what it's blocked on.
-type Owner { keys: Set<Text> = Set(), awaited: Text? = none }
+type Owner { keys: Set<Text> = Set(), awaited: (Text, Mode)? = none }
 
 // How many locks are held, and how many of those by blocked transactions. A key that two
 // transactions share counts twice.
@@ -63,7 +63,7 @@ pub fn Locks.new() -> Locks { Locks {} }
 // returns its ticket.
 pub fn Locks.acquire(edit self, ticket: Ticket, key: Str, mode: Mode) -> Bool {
   is_granted = @by_key.get_or_insert(key, Lock {}).request(Request { ticket, mode })
-  if is_granted { @note_grant(ticket, key) } else { @note_wait(ticket, key) }
+  if is_granted { @note_grant(ticket, key) } else { @note_wait(ticket, key, mode) }
   if not is_granted { @contested.add(key) }
   is_granted
 }
@@ -73,7 +73,7 @@ pub fn Locks.release(edit self, ticket: Ticket) -> List<Ticket> {
   owner = @owners.swap_remove(ticket) else return []
   @load.held -= owner.keys.size
   var unblocked = List<Ticket>()
-  if owner.awaited is some(key) {
+  if owner.awaited is some((key, _)) {
     @load.blocked -= owner.keys.size
     @by_key[key].waiters.retain(waiter => waiter.ticket != ticket)
     @pass_on(key, edit unblocked)
@@ -103,10 +103,10 @@ fn Locks.note_grant(edit self, ticket: Ticket, key: Str) {
   if owner.keys.add(key) { @load.held += 1 }
 }
 
-fn Locks.note_wait(edit self, ticket: Ticket, key: Str) {
+fn Locks.note_wait(edit self, ticket: Ticket, key: Str, mode: Mode) {
   edit owner = @owners.get_or_insert(ticket, Owner {})
   if owner.awaited is not none { panic("a blocked transaction takes no steps") }
-  owner.awaited = key
+  owner.awaited = (key, mode)
   @load.blocked += owner.keys.size
 }
 
@@ -128,18 +128,21 @@ pub fn Locks.obstructors(self) -> List<Ticket> {
 }
 
 // Returns the holders and the earlier waiters that a blocked transaction's request conflicts with.
-pub fn Locks.rivals(self, ticket: Ticket) -> List<Ticket> {
-  key = @owners.get(ticket)?.awaited else return []
+// It only looks at the first `most` of each, so that a pileup doesn't make every wait slow.
+pub fn Locks.rivals(self, ticket: Ticket, most: Size) -> List<Ticket> {
+  (key, mode) = @owners.get(ticket)?.awaited else return []
   lock = @by_key[key]
-  mode = lock.waiters.filter(waiter => waiter.ticket == ticket)[0].mode
-  var rivals = if conflicts(lock.mode, mode) { lock.holders.keys() } else { [] }
-  rivals.retain(holder => holder != ticket)
-  for waiter in lock.waiters {
-    if waiter.ticket == ticket { break }
-    if conflicts(waiter.mode, mode) { rivals.push_unique(waiter.ticket) }
+  var rivals = Set<Ticket>()
+  if conflicts(lock.mode, mode) {
+    for position in 0..min(most, lock.holders.size) { rivals.add(lock.holders.key_at(position)) }
   }
 
-  rivals
+  for position, waiter in lock.waiters {
+    if waiter.ticket == ticket or position == most { break }
+    if conflicts(waiter.mode, mode) { rivals.add(waiter.ticket) }
+  }
+
+  rivals.keys().filter(rival => rival != ticket)
 }
 
 // Returns the transactions in a deadlock that this one is part of, if there is one.
@@ -147,9 +150,13 @@ pub fn Locks.rivals(self, ticket: Ticket) -> List<Ticket> {
 // The search follows only a lock's holders, and not its earlier waiters, since those are waiting
 // for the same holders.
 pub fn Locks.find_deadlock(self, ticket: Ticket) -> List<Ticket>? {
+  // These two shortcuts keep a long chain of waiters, or a crowd of readers, from being searched.
+  if not @is_obstructing(ticket) { return none }
+  if @fellow_upgrader(ticket) is some(other) { return [other, ticket] }
+
   var reached_from = Map<Ticket, Ticket>(), pending: List<Ticket> = [ticket]
   while pending.pop() is some(waiter) {
-    key = @owners.get(waiter)?.awaited else continue
+    (key, _) = @owners.get(waiter)?.awaited else continue
     holders = @by_key[key].holders
     if waiter != ticket and holders.has(ticket) { return path_back(waiter, reached_from) }
     for holder in holders {
@@ -160,6 +167,15 @@ pub fn Locks.find_deadlock(self, ticket: Ticket) -> List<Ticket>? {
   }
 
   none
+}
+
+// Finds another reader that waits, as this one does, to write the key that they share. Such waiters
+// are at the front of the queue.
+fn Locks.fellow_upgrader(self, ticket: Ticket) -> Ticket? {
+  (key, _) = try @owners.get(ticket)?.awaited
+  lock = @by_key[key]
+  other = (try lock.waiters.get(1)).ticket
+  if lock.waiters[0].ticket == ticket and lock.holders.has(other) { other } else { none }
 }
 
 fn path_back(end: Ticket, reached_from: Map<Ticket, Ticket>) -> List<Ticket> {

@@ -3,7 +3,8 @@ test "readers share a lock, and a later one doesn't pass a waiting writer" {
   expect locks.acquire(0, "k", :shared) and locks.acquire(1, "k", :shared)
   expect not locks.acquire(2, "k", :exclusive)
   expect not locks.acquire(3, "k", :shared) and not locks.acquire(4, "k", :shared)
-  expect locks.rivals(2) == [0, 1] and locks.rivals(4) == [2] and locks.rivals(0) == []
+  expect locks.rivals(2, 9) == [0, 1] and locks.rivals(4, 9) == [2] and locks.rivals(0, 9) == []
+  expect locks.rivals(2, 1) == [0]
   expect locks.release(0) == []
   expect locks.release(1) == [2]
   expect locks.release(2) == [3, 4]
