@@ -36,6 +36,8 @@ pub type Engine {
   turns: Heap<Turn> = Heap(),
   events: List<Event> = [],
 }
+  claim @line.max_overtakes == @policy.max_overtakes
+  claim every method { @policy == old @policy }
 
 // `arrivals` has to be in order of time.
 pub fn Engine.new(policy: Policy, take arrivals: List<Arrival>, take records: Records) -> Engine {
@@ -47,6 +49,10 @@ pub fn Engine.load(self) -> Load { @locks.load }
 // Moves the clock to the next tick at which something happens, and returns what did. Returns none
 // once every transaction has ended.
 pub fn Engine.tick(edit self) -> List<Event>? fails ClockOverflow {
+  // There's no other way out of the line, and no other way to change a record.
+  claim never uses Line.admit except [Engine.admit]
+  claim never uses records.apply except [Engine.commit]
+
   time = @next_time() else {
     if @running.is_empty() and @line.waiting.is_empty() { return none }
     panic("while any work is left, some transaction has a turn coming")
@@ -107,6 +113,15 @@ fn Engine.admit_waiting(edit self) {
 }
 
 fn Engine.admit(edit self, position: Size) -> Ticket {
+  // Nothing is admitted while the blocked share exceeds its limit.
+  proved require 100 * @locks.load.blocked <= @policy.limit * @locks.load.held
+
+  // Nobody is passed who has been overtaken the set number of times.
+  proved require position < @line.waiting.size
+  proved require every ahead in 0..position {
+    @line.overtaken[@line.waiting[ahead]] < @policy.max_overtakes
+  }
+
   ticket = @line.admit(position)
   @report(ticket, :admitted(@locks.load))
   @giving_way.swap_remove(ticket)
@@ -139,6 +154,10 @@ fn duration(step: Step) -> Ticks {
 
 // A step that blocks is tried again when its lock has been granted.
 fn Engine.take_step(edit self, ticket: Ticket) {
+  // The records stay as they are until a transaction has done all of its steps.
+  claim identical(@records, old @records)
+    or (old @running)[ticket].steps_done >= (old @arrivals)[ticket].steps.size
+
   step = copy @arrivals[ticket].steps.get(@running[ticket].steps_done) else return @commit(ticket)
   if lock_for(step) is some((key, mode)) and not @locks.acquire(ticket, key, mode) {
     return @block(ticket, key)
@@ -194,6 +213,12 @@ fn Engine.shed_overload(edit self) -> Bool {
 // Only a blocked transaction is shed, so it has no turn to cancel.
 fn Engine.shed(edit self, ticket: Ticket, cause: ShedCause) {
   require @locks.is_blocked(ticket)
+
+  // It leaves no writes behind: the records are as they were, and its draft is gone.
+  claim identical(@records, old @records) and not @running.has(ticket)
+
+  // It's back in line under its own ticket, which decides its place, and with its count.
+  claim @line.waiting.has(ticket) and @line.overtaken == old @line.overtaken
 
   // If it came back at once, it would only meet the same rival again.
   if @policy.avoids_collisions and @locks.rivals(ticket, max_rivals).first() is some(rival) {

@@ -8,11 +8,24 @@ pub type Line {
   // For each ticket so far. The count outlasts an admission, so it covers all of a ticket's stays.
   pub readonly overtaken: List<Size> = [],
 }
+  // Nobody is overtaken more than the set number of times.
+  claim every count in @overtaken { count <= @max_overtakes }
+  // The line is in order of arrival, and nobody is in it twice.
+  claim is_in_order(@waiting.items())
+  claim every ticket in @waiting { ticket < @overtaken.size }
+  claim every method { @max_overtakes == old @max_overtakes }
 
-pub fn Line.new(max_overtakes: Size) -> Line { Line { max_overtakes } }
+pub fn Line.new(max_overtakes: Size) -> Line {
+  claim result.max_overtakes == max_overtakes
+
+  Line { max_overtakes }
+}
 
 // Gives the next ticket to an arrival, which goes to the back.
 pub fn Line.join(edit self) -> Ticket {
+  claim result == old @overtaken.size and @overtaken == old @overtaken + [0]
+  claim @waiting.items() == (old @waiting).items() + [result]
+
   ticket = @overtaken.size
   @overtaken.push(0)
   @waiting.push_back(ticket)
@@ -23,14 +36,32 @@ pub fn Line.join(edit self) -> Ticket {
 pub fn Line.rejoin(edit self, ticket: Ticket) {
   require ticket < @overtaken.size
 
+  // It's in line again, nobody else has come or gone, and no count starts again.
+  claim every other: Ticket {
+    @waiting.has(other) == (other == ticket or (old @waiting).has(other))
+  }
+
+  claim @overtaken == old @overtaken
+
   var position = 0
-  while position < @waiting.size and @waiting[position] < ticket { position += 1 }
+  while position < @waiting.size and @waiting[position] < ticket {
+    invariant position <= @waiting.size and every ahead in 0..position { @waiting[ahead] < ticket }
+
+    position += 1
+  }
+
+  if @waiting.get(position) == ticket { panic("only a running transaction is shed") }
   @waiting.insert(position, ticket)
 }
 
 // Returns the position of the first transaction that `is_welcome`, and that may overtake all who
 // are ahead of it. It only looks at the first `lookahead` in line.
 pub fn Line.choose(self, lookahead: Size, is_welcome: fn(Ticket) -> Bool) -> Size? {
+  claim if result is some(position) {
+    position < @waiting.size
+      and every ahead in 0..position { @overtaken[@waiting[ahead]] < @max_overtakes }
+  }
+
   for position in 0..min(lookahead, @waiting.size) {
     ticket = @waiting[position]
     if is_welcome(ticket) { return position }
@@ -44,7 +75,37 @@ pub fn Line.choose(self, lookahead: Size, is_welcome: fn(Ticket) -> Bool) -> Siz
 pub fn Line.admit(edit self, position: Size) -> Ticket {
   require position < @waiting.size
   require every ahead in 0..position { @overtaken[@waiting[ahead]] < @max_overtakes }
+  claim result == (old @waiting)[position]
+  claim @waiting.items() == (old @waiting).items().without(position)
 
-  for ahead in 0..position { @overtaken[@waiting[ahead]] += 1 }
+  // The counts are exact: one more for each who arrived earlier and is still waiting.
+  claim @overtaken.size == old @overtaken.size
+  claim every ticket, count in old @overtaken {
+    @overtaken[ticket]
+      == if ticket < result and (old @waiting).has(ticket) { count + 1 } else { count }
+  }
+
+  for ahead in 0..position {
+    invariant @overtaken.size == old @overtaken.size
+    invariant every ticket, count in old @overtaken {
+      @overtaken[ticket]
+        == if any passed in 0..ahead { @waiting[passed] == ticket } { count + 1 } else { count }
+    }
+
+    @overtaken[@waiting[ahead]] += 1
+  }
+
+  proof stays_in_order(@waiting.items(), position)
   @waiting.remove(position)
+}
+
+spec fn is_in_order(tickets: [Ticket]) -> Bool {
+  every later in 0..tickets.size {
+    every earlier in 0..later { tickets[earlier] < tickets[later] }
+  }
+}
+
+proof fn stays_in_order(tickets: [Ticket], position: Size) {
+  require position < tickets.size and is_in_order(tickets)
+  claim is_in_order(tickets.without(position))
 }

@@ -10,6 +10,8 @@ data Request { ticket: Ticket, mode: Mode }
 
 // The lock on one key. Its waiters are served in order, so readers can't starve a writer.
 type Lock { mode: Mode = :shared, holders: Set<Ticket> = Set(), waiters: Deque<Request> = Deque() }
+  // A writer never shares its lock.
+  claim @mode is :shared or @holders.size <= 1
 
 fn Lock.has_room_for(self, request: Request) -> Bool {
   others = @holders.size - if @holders.has(request.ticket) { 1 } else { 0 }
@@ -17,6 +19,9 @@ fn Lock.has_room_for(self, request: Request) -> Bool {
 }
 
 fn Lock.grant(edit self, request: Request) {
+  proved require @has_room_for(request)
+  claim @holders.has(request.ticket) and (request.mode is :shared or @mode is :exclusive)
+
   if @holders.is_empty() or request.mode is :exclusive { @mode = request.mode }
   @holders.add(request.ticket)
 }
@@ -56,6 +61,10 @@ pub type Locks {
   owners: Map<Ticket, Owner> = Map(),
   pub readonly load: Load = Load {},
 }
+  // The running totals are always what a count of every transaction's locks would give.
+  claim @load.held == @owners.values().sum(owner => owner.keys.size)
+  claim @load.blocked
+    == @owners.values().sum(owner => if owner.awaited is none { 0 } else { owner.keys.size })
 
 pub fn Locks.new() -> Locks { Locks {} }
 
@@ -72,9 +81,10 @@ pub fn Locks.acquire(edit self, ticket: Ticket, key: Str, mode: Mode) -> Bool {
 pub fn Locks.release(edit self, ticket: Ticket) -> List<Ticket> {
   owner = @owners.swap_remove(ticket) else return []
   @load.held -= owner.keys.size
+  if owner.awaited is not none { @load.blocked -= owner.keys.size }
+
   var unblocked = List<Ticket>()
   if owner.awaited is some((key, _)) {
-    @load.blocked -= owner.keys.size
     @by_key[key].waiters.retain(waiter => waiter.ticket != ticket)
     @pass_on(key, edit unblocked)
   }
