@@ -11,7 +11,7 @@ import ./records { Records }
 import ./report
 import ./rush
 import ./script { Arrival, InvalidLine }
-import ./store { Batch, Contents, NameTaken }
+import ./store { Batch, Contents, NameTaken, Store }
 import ./tally { Tally }
 
 // A locking record engine that admits, postpones or sheds transactions during a rush.
@@ -86,17 +86,28 @@ fn run(folder: Path, scripted: [Arrival], options: Run) {
   var totals = Tally.new()
   while machine.tick() is some(happened) {
     totals.add(machine.now, happened, machine.load())
-
-    // A tick's commits are on the disk before any of its events is printed.
-    batch = commits_in(happened, arrivals)
-    if not batch.receipts.is_empty() { database.save(batch) }
-    if options.trace {
-      for event in happened { Console.print(event.describe(arrivals)) }
-    }
+    publish(edit database, happened, arrivals, options.trace)
   }
 
   print_tables(report.summary(totals), machine.forecast)
 }
+
+// Saves one tick's commits, and then prints its events if they're wanted.
+fn publish(edit database: Store, happened: [Event], arrivals: [Arrival], is_traced: Bool) {
+  // A tick that has a commit isn't printed, and the run doesn't go on, until a save has succeeded.
+  claim before Console.print(_) {
+    if happened.any(is_commit) { Store.save returned _ }
+  }
+
+  claim if succeeds and happened.any(is_commit) { Store.save returned _ }
+
+  if happened.any(is_commit) { database.save(commits_in(happened, arrivals)) }
+  if is_traced {
+    for event in happened { Console.print(event.describe(arrivals)) }
+  }
+}
+
+fn is_commit(event: Event) -> Bool { event.change is :committed(_, _) }
 
 fn commits_in(happened: [Event], arrivals: [Arrival]) -> Batch {
   var batch = Batch {}
@@ -136,6 +147,9 @@ fn show(folder: Path, options: Show) {
 }
 
 fn execute(command: Command) {
+  // Only `run` writes to the disk.
+  claim never uses files except [files.read, run]
+
   match command {
     :run(database, file, options) => run(database.path(), read_script(file), options)
     :compare(file, options) => compare(read_script(file), options)
