@@ -1,5 +1,7 @@
 // These tests run the real main on a simulated machine.
-import server/scenarios { CommandResult, check_concurrent, power_loss, run_command }
+import server/scenarios {
+  CommandResult, check_concurrent, power_loss, read_file_bytes, run_command, write_file,
+}
 
 const two_students = """
   0 housing ann: add beds 1; require beds <= 1; set room/ann North Hall
@@ -152,5 +154,36 @@ test "compare starts from a database's records, and leaves them alone" with scen
     expect row(run_command("compare two --from db").stdout, "rolled back") == [2.0, 2.0]
     expect run_command("compare digits --from db").exit_code == 0
     expect run_command("show db").stdout == "beds 1\n"
+  })
+}
+
+test "on arrival day, control ends the rush far sooner, and learns what collides" with scenarios {
+  with_tool(() => {
+    output =
+      run_command("compare -", input: run_command("rush --students 150 --ticks 50").stdout).stdout
+    for label in ["all ended by tick", "mean wait for locks", "mean blocked share, %"] {
+      expect row(output, label) is [controlled, everyone] and 2.0 * controlled < everyone
+    }
+
+    expect output.contains("advising with advising") and output.contains("housing with housing")
+    expect not output.contains("advising with housing") and not output.contains("id with id")
+  })
+}
+
+test "damage before the last commit is reported, and the files are left as they are"
+    with scenarios {
+  with_tool(() => {
+    input = "0 t a: set k precious\n5 t b: set j 1\n9 t c: set j 2"
+    expect run_command("run db -", input: input).exit_code == 0
+    var log = read_file_bytes("db/commits.0") else panic("a new database starts in this file")
+    log[log.find_bytes("precious") else panic("the value is saved as it is")] = 'P'
+    write_file("db/commits.0", log)
+
+    for command in ["show db", "run db two"] {
+      result = run_command(command)
+      expect result.exit_code == 1 and result.stdout == "" and result.stderr.contains("damaged")
+    }
+
+    expect read_file_bytes("db/commits.0") == log
   })
 }
