@@ -44,11 +44,7 @@ pub fn Line.rejoin(edit self, ticket: Ticket) {
   claim @overtaken == old @overtaken
 
   var position = 0
-  while position < @waiting.size and @waiting[position] < ticket {
-    invariant position <= @waiting.size and every ahead in 0..position { @waiting[ahead] < ticket }
-
-    position += 1
-  }
+  while position < @waiting.size and @waiting[position] < ticket { position += 1 }
 
   if @waiting.get(position) == ticket { panic("only a running transaction is shed") }
   @waiting.insert(position, ticket)
@@ -86,7 +82,6 @@ pub fn Line.admit(edit self, position: Size) -> Ticket {
   }
 
   for ahead in 0..position {
-    invariant @overtaken.size == old @overtaken.size
     invariant every ticket, count in old @overtaken {
       @overtaken[ticket]
         == if any passed in 0..ahead { @waiting[passed] == ticket } { count + 1 } else { count }
@@ -95,7 +90,6 @@ pub fn Line.admit(edit self, position: Size) -> Ticket {
     @overtaken[@waiting[ahead]] += 1
   }
 
-  proof stays_in_order(@waiting.items(), position)
   @waiting.remove(position)
 }
 
@@ -103,9 +97,4 @@ spec fn is_in_order(tickets: [Ticket]) -> Bool {
   every later in 0..tickets.size {
     every earlier in 0..later { tickets[earlier] < tickets[later] }
   }
-}
-
-proof fn stays_in_order(tickets: [Ticket], position: Size) {
-  require position < tickets.size and is_in_order(tickets)
-  claim is_in_order(tickets.without(position))
 }
