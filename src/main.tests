@@ -59,6 +59,8 @@ test "a missing database and a clock that runs out are reported" with scenarios 
   with_tool(() => {
     expect run_command("show db")
       == CommandResult { exit_code: 1, stderr: "pileup: there's no database in that folder\n" }
+    expect run_command("run two two")
+      == CommandResult { exit_code: 1, stderr: "pileup: a database has to be a folder\n" }
     expect run_command("run db two").exit_code == 0
     expect run_command("run db -", input: "9223372036854775807 t late: work 1")
       == CommandResult { exit_code: 2, stderr: "pileup: the clock would pass tick 2^63 - 1\n" }

@@ -1,6 +1,7 @@
 // A database on disk: a folder with a write-ahead log of commits, which checkpoints keep short.
 import bytes { Bytes }
 import error
+import io
 import xxh
 import server/wal
 import ./records { Entry, Records }
@@ -53,8 +54,17 @@ pub fn Contents.uncommitted(self, arrivals: [Arrival]) -> List<Arrival> fails Na
   })
 }
 
+// The log would refuse a file too, but with a message that's hard to follow.
+fn refuse_file(folder: Path) fails error.Error {
+  found = io.stat(folder) catch e { fail error.other("{e}") }
+  if found is some(stat) and stat.kind is not :folder {
+    fail error.other("a database has to be a folder")
+  }
+}
+
 // Reads a database without changing or locking it.
 pub fn read(folder: Path) -> Contents fails error.Error {
+  refuse_file(folder)
   var contents = Contents {}
   wal.read(folder, log_name, record => contents.replay(record))
   contents
@@ -65,6 +75,7 @@ pub unique type Store { log: wal.BlockingLog, pub readonly contents: Contents }
 
 // Creates the database if it's missing.
 pub fn open(folder: Path) -> Store fails error.Error {
+  refuse_file(folder)
   var contents = Contents {}
   log = wal.open_blocking(folder, log_name, record => contents.replay(record))
 
