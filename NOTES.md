@@ -15,3 +15,28 @@
 5. Transactions don't see or spoil each other's unfinished work: the outcome is the same as if they
    had run one at a time, in the order that they ended.
 6. Every transaction ends. Nobody waits forever, in line or for a lock.
+
+## Other rules that a user would notice
+- To overtake is to be admitted while an earlier arrival waits in line. Transactions may commit in
+  another order than they arrived, even with `--overtakes 0`.
+- A script's lines may be in any order. Arrivals at the same tick keep the script's order.
+- In a tick, arrivals join the line, running transactions take their steps, overload is shed, and
+  then the line is admitted, one at a time. Any number may run at once: only locks make them wait.
+- A share exactly at the limit doesn't exceed it. With no locks held, it's never exceeded. A key that
+  two transactions share counts as two locks. The mean share is weighted by how long each is held.
+- Waiters for a lock are served in order, except that a reader who starts to write goes first.
+- Only the first 64 in line are considered for admission.
+- The earliest arrival that's running is never shed. Shed work stays in line while the rival that it
+  was blocked behind is running.
+- Each run learns from scratch, and takes an unknown pair of types to collide once in 8 meetings. So
+  even harmless work starts nine at a time, and a type should be shared by many transactions.
+- When everyone is admitted, only deadlocks shed work, and it starts again in the same tick.
+- `add` and `require` take a missing record as 0. A record that isn't a whole number, or a sum that
+  doesn't fit in 64 bits, rolls the transaction back. A rollback doesn't change the exit code.
+- A name is unique in a script, and can commit only once in a database. A script that gives a
+  committed name other steps is refused before anything runs. One that rolled back is tried again.
+- A run that stops on an error keeps its commits so far. After a disk error, the commits that were
+  being saved may or may not be there, and running the script again settles that.
+- Damage to the log's last write can't be told from a crash, so that write is dropped. Earlier
+  damage stops the command.
+- A second `run` on a database that's in use is refused.

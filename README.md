@@ -1,4 +1,83 @@
 # pileup
 
 A locking record engine that measures how much of its work is blocked, and decides which
-transactions to admit, postpone or shed during a rush.
+transactions to admit, postpone or shed during a rush. A script supplies the arrivals on a made-up
+clock, and the commits are kept in files.
+
+    stet build -o tmp/pileup
+
+    tmp/pileup run tmp/campus examples/morning.txt --trace   # commit a script, and print each event
+    tmp/pileup show tmp/campus --prefix room/                # print records
+    tmp/pileup rush > tmp/day.txt                            # make up an arrival day of 500 students
+    tmp/pileup check tmp/day.txt                             # look for mistakes in a script
+    tmp/pileup compare tmp/day.txt                           # compare policies, and save nothing
+
+Some of what the last one prints, with times in ticks:
+
+                                   admission control  admit everyone
+    committed                                   1479            1479
+    all ended by tick                           1028           15661
+    mean wait in line                          351.6             0.0
+    mean wait for locks                          3.1          3145.4
+    mean time from arrival to end              362.1          3164.3
+      median                                     371              18
+      longest                                    729           15391
+    mean blocked share, %                       11.8            96.3
+    shed for deadlock                              4            5590
+
+Control ends the rush 15 times sooner. The median shows its price: quick work waits in line too.
+
+`run` and `compare` take `--limit N`, the blocked share's limit in percent (25), and
+`--overtakes N`, how often one transaction may be overtaken (20). `compare --from DATABASE` starts
+from saved records. A script named `-` is standard input. The exit code is 1 for a problem with the
+database, and 2 for one with the script or the options.
+
+After a crash, run the same script again. Transactions that have committed are skipped, by name.
+
+## Scripts
+Each line is `TIME TYPE NAME: STEP; STEP; ...`, or a comment that begins with `#`.
+
+    0 housing ann: add hall/elm 1; require hall/elm <= 2; work 6; set room/ann Elm 12
+
+| Step | What it does | Lock |
+|-|-|-|
+| `read KEY` | Reads a record. The trace shows the value at the commit | shared |
+| `require KEY <= N`, `require KEY >= N` | Rolls the transaction back unless that's true | shared |
+| `set KEY VALUE` | Writes any text that has no `;` | exclusive |
+| `add KEY N` | Adds a whole number, which may be negative | exclusive |
+| `delete KEY` | Removes a record | exclusive |
+| `work TICKS` | Lets time pass. Every other step takes one tick | |
+
+A transaction keeps its locks until it ends, and commits after its last step.
+
+## How it decides
+- **Admit.** The blocked share is the locks held by blocked transactions, out of all locks held.
+  While it's over the limit, everyone waits in line, in order of arrival.
+- **Postpone.** For each pair of types, the engine learns how often two that run together collide.
+  A transaction that should expect more than one collision waits, and others may overtake it.
+- **Shed.** Over the limit, blocked transactions that hold others up go back in line, the latest
+  arrivals first. So does the latest arrival in a deadlock. They start again from their first step.
+
+## What's proved
+- Nothing is admitted while the blocked share is over its limit, and that share is what a fresh count
+  of each transaction's locks would give. That those lists match the locks granted is only tested.
+- Nobody is overtaken more than the set number of times, over all of its stays in line.
+- Shedding changes no record, drops the transaction's unsaved writes, and puts it back in a line
+  that's always in order of arrival. No step changes a record until its transaction has done them all.
+- A key that's locked for writing has only one holder.
+- A tick that has a commit is printed only after a save has succeeded. What's in that save is only
+  tested.
+- Only `run` writes to the disk.
+
+## What's only tested
+- The outcome matches running the transactions one at a time, and every transaction ends. Both are
+  tested on generated rushes. If work were ever left with nothing able to move, the run would panic.
+- Reported commits survive a kill, a power loss and a failing disk, and none is saved in part or
+  twice. The log is Stet's `server/wal`. A damaged log and two runs at once are tested too.
+- Reading scripts, finding deadlocks, learning, choosing what to shed, and the tables' numbers.
+
+## Size
+Records and the script are held in memory. A day of 100,000 students (300,000 transactions) took 13
+seconds and 570 MB to run, with a sync for each tick that has a commit. `compare` has to play out
+every restart of admitting everyone, and those can grow with the square of the rush: 8,000 students
+over 300 ticks took 4 seconds.
