@@ -149,6 +149,56 @@ test "compare shows both policies side by side" with scenarios {
   })
 }
 
+// From tick 1 to 9, b is blocked and holds one lock, and a holds the others. c arrives at tick 5.
+fn one_blocked_of(locks: Int) -> Text {
+  reads = List.filled_by(locks - 2, number => "read r{number}; ").join("")
+  "0 t a: set k 1; {reads}work {10 - locks}\n0 t b: set j 1; set k 2\n5 u c: work 1"
+}
+
+test "--limit sets the share above which work waits, and is 25 by default" with scenarios {
+  command = each("run db", "compare")
+  (option, locks, postponed) = each(
+    ("", 4, 0.0),
+    ("", 3, 1.0),
+    (" --limit 24", 4, 1.0),
+    (" --limit 49", 2, 1.0),
+    (" --limit 50", 2, 0.0),
+  )
+
+  with_tool(() => {
+    output = run_command("{command} -{option}", input: one_blocked_of(locks)).stdout
+    expect row(output, "postponed on arrival")[0] == postponed
+  })
+}
+
+// The engine learns that housing collides, so at tick 1000 it postpones the third of three. Then 30
+// harmless transactions arrive, one at a time, while that one waits.
+fn one_postponed_before_thirty() -> Text {
+  var text = ""
+  for number in 0..40 { text.add("0 housing early{number}: add beds 1; work 9\n") }
+  for name in ["first", "second", "third"] {
+    text.add("1000 housing {name}: add beds 1; work 99\n")
+  }
+
+  for number in 1..=30 { text.add("{1000 + number} id card{number}: work 1\n") }
+  text
+}
+
+test "--overtakes sets how many may pass one that waits, and is 20 by default" with scenarios {
+  (option, overtakes) = each(("", 20), (" --overtakes 0", 0), (" --overtakes 27", 27))
+  with_tool(() => {
+    input = one_postponed_before_thirty()
+    trace = run_command("run db - --trace{option}", input: input).stdout
+    (earlier, some(_)) = trace.cut_text("third admitted") else panic("everyone is admitted")
+    expect earlier.lines().count(line => line.contains("card") and line.contains("admitted"))
+      == overtakes
+
+    // Each card that can't overtake is postponed, so the count shows what `compare` allowed.
+    comparison = run_command("compare -{option}", input: input).stdout
+    expect row(comparison, "postponed on arrival")[0] == row(trace, "postponed on arrival")[0]
+  })
+}
+
 test "compare starts from a database's records, and leaves them alone" with scenarios {
   with_tool(() => {
     expect run_command("run db -", input: "0 t early: add beds 1").exit_code == 0
