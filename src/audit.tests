@@ -3,6 +3,7 @@
 import random
 import ./engine { Engine }
 import ./events { Event }
+import ./locks { Load }
 import ./policy { Percent, Policy }
 import ./records { Entry, Records }
 import ./script { Arrival, Step }
@@ -74,10 +75,80 @@ fn check_outcome(arrivals: [Arrival], history: [Event], final_records: Records) 
   expect ended.sorted() == List.filled_by(arrivals.size, ticket => ticket)
 }
 
-// Rule 1. The tests of the lock table check that the load is counted correctly.
-fn check_admissions(history: [Event], rules: Policy) {
-  for event in history {
-    if event.change is :admitted(load) { expect 100 * load.blocked <= rules.limit * load.held }
+// How far a running transaction has got. It holds the lock of each step that it has begun.
+data Progress { steps: List<Step>, begun: Size = 0, next_at: Int, is_blocked: Bool = false }
+
+fn Progress.advance_to(edit self, time: Int) {
+  while not @is_blocked and @next_at <= time and @begun < @steps.size {
+    @next_at += if @steps[@begun] is :work(ticks) { ticks } else { 1 }
+    @begun += 1
+  }
+}
+
+// Each key that it holds, and whether that's for writing.
+fn Progress.locks(self) -> Map<Text, Bool> {
+  var locks = Map<Text, Bool>()
+  for step in @steps[..@begun] {
+    match step {
+      :read(key) | :at_least(key, _) | :at_most(key, _) => _ = locks.get_or_insert(key, false)
+      :set(key, _) | :add(key, _) | :delete(key) => locks[key] = true
+      :work(_) => {}
+    }
+  }
+
+  locks
+}
+
+// Works out who holds which locks from the script and the times of the events. It never reads a
+// load that the engine reports.
+type Observer { running: Map<Int, Progress> = Map() }
+
+fn Observer.follow(edit self, event: Event, steps: [Step]) {
+  match event.change {
+    :arrived | :postponed(_) => {}
+    :admitted(_) => @running[event.ticket] = Progress { steps, next_at: event.time }
+    :blocked(_) => {
+      edit progress = @running[event.ticket]
+      progress.advance_to(event.time - 1)
+      expect progress.next_at == event.time and not progress.is_blocked
+      progress.is_blocked = true
+    }
+    :unblocked => {
+      edit progress = @running[event.ticket]
+      expect progress.is_blocked
+      (progress.is_blocked, progress.next_at) = (false, event.time)
+    }
+    :shed(_) | :committed(_, _) | :rolled_back(_, _) => {
+      expect @running.swap_remove(event.ticket) is not none
+    }
+  }
+}
+
+// Counts the locks once this tick's steps have been taken, and checks that no writer shares one.
+fn Observer.load_at(edit self, time: Int) -> Load {
+  var load = Load {}, is_written = Map<Text, Bool>()
+  for _, edit progress in @running {
+    progress.advance_to(time)
+    for key, writes in progress.locks() {
+      if is_written.put(key, writes) is some(other_writes) { expect not (writes or other_writes) }
+      load.held += 1
+      if progress.is_blocked { load.blocked += 1 }
+    }
+  }
+
+  load
+}
+
+// Rules 1 and 5, for one tick.
+fn Observer.check_admissions(edit self, arrivals: [Arrival], happened: [Event], rules: Policy) {
+  for event in happened {
+    if event.change is :admitted(reported) {
+      load = @load_at(event.time)
+      expect 100 * load.blocked <= rules.limit * load.held
+      expect reported == load
+    }
+
+    @follow(event, arrivals[event.ticket].steps)
   }
 }
 
@@ -103,8 +174,13 @@ test "any rush keeps the rules" (seed: Int, limit: Percent, max_overtakes: Overt
   rules = Policy { limit, max_overtakes, avoids_collisions: each(false, true) }
   arrivals = random_rush(seed)
   var engine = Engine.new(rules, arrivals, Map()), history = List<Event>()
-  while engine.tick() is some(happened) { history.append(happened) }
-  check_admissions(history, rules)
+  var observer = Observer {}
+  while engine.tick() is some(happened) {
+    observer.check_admissions(arrivals, happened, rules)
+    expect engine.load() == observer.load_at(engine.now)
+    history.append(happened)
+  }
+
   check_line(history, rules)
   check_outcome(arrivals, history, engine.records)
 }
