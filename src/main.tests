@@ -2,6 +2,7 @@
 import server/scenarios {
   CommandResult, check_concurrent, power_loss, read_file_bytes, run_command, write_file,
 }
+import ./model { random_rush, run_alone }
 
 const two_students = """
   0 housing ann: add beds 1; require beds <= 1; set room/ann North Hall
@@ -52,6 +53,45 @@ test "running a script again doesn't repeat its commits" with scenarios {
     }
 
     expect run_command("show db").stdout == "x 111\ny 111\n"
+  })
+}
+
+// The names in a trace's lines for one kind of event, in order.
+fn names_that(verb: Str, trace: Str) -> List<Text> {
+  var names = List<Text>()
+  for line in trace.lines() {
+    [time, name, event, ..] = line.words().list() else continue
+    if time.to_int() is not none and event == verb { names.push(name) }
+  }
+
+  names
+}
+
+fn listing(records: Records) -> Text {
+  records.keys().sorted().map(key => "{key} {records[key]}\n").join("")
+}
+
+// The second run starts from the files, and has to try again just those that rolled back.
+test "after any rush, the files hold the commits' writes and names, and nothing else" (
+  seed: Int,
+  limit: Percent,
+) with scenarios {
+  arrivals = random_rush(seed)
+  input = arrivals.map(arrival => arrival.line()).join("\n")
+  steps = Map.of(arrivals, arrival => (arrival.name, arrival.steps))
+  with_tool(() => {
+    var expected: Records = Map(), uncommitted = steps.keys()
+    for _ in 0..2 {
+      result = run_command("run db - --trace --limit {limit}", input: input)
+      expect result.exit_code == 0 and names_that("arrived", result.stdout) == uncommitted
+      for name in names_that("committed", result.stdout) {
+        expect run_alone(steps[name], edit expected) is not none
+        uncommitted.retain(other => other != name)
+      }
+
+      power_loss()
+      expect run_command("show db") == CommandResult { stdout: listing(expected) }
+    }
   })
 }
 
