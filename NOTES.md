@@ -6,6 +6,9 @@
 - **Does a shed transaction's count of overtakes start again?** Here it doesn't. The set number
   covers all of its stays in line together.
 - **What are the limit and the set number?** The spec gives neither, so both are options.
+- **Does `show` count as reporting a commit?** Here only `run` reports one. During a run, or after
+  one that was killed or had a disk error, `show` and `compare --from` can see one tick's commits
+  that aren't synced yet. A power loss before the next `run` may then undo them, all together.
 
 ## Rules that must always hold
 1. Nothing is admitted while the share of locks held by blocked transactions is over its limit.

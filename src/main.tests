@@ -126,6 +126,54 @@ test "whatever fails, reported commits last, and none is saved in part or twice"
   })
 }
 
+// At tick 3, ann, bo and cy commit, while di rolls back and flo is shed, both with writes in hand.
+const busy_tick = """
+  0 t ann: add a 1; add a2 1; delete old
+  0 t bo: add b 1; add b2 1; work 1
+  0 t cy: read none; work 2
+  0 t di: add d 1; work 2; require d <= 0
+  0 t ed: add e 1; work 2; add f 1
+  0 t flo: add f 10; work 2; add e 10
+  """
+
+test "whatever fails, the commits of one tick are saved together or not at all" with scenarios {
+  // After each tick that has a commit: the records, and who has yet to commit.
+  stages: List<(Text, Text)> = [
+    ("old 1\n", "ann bo cy di ed flo"),
+    ("a 1\na2 1\nb 1\nb2 1\n", "di ed flo"),
+    ("a 1\na2 1\nb 1\nb2 1\ne 1\nf 1\n", "di flo"),
+    ("a 1\na2 1\nb 1\nb2 1\ne 11\nf 11\n", "di"),
+  ]
+
+  with_tool(() => {
+    expect run_command("run db -", input: "0 t start: set old 1").exit_code == 0
+    var first = CommandResult {}
+    simulate(() => { first = run_command("run db - --trace", input: busy_tick) })
+    is_power_cut = each(false, true)
+    if is_power_cut { power_loss() }
+
+    shown = run_command("show db").stdout
+    second = run_command("run db - --trace", input: busy_tick)
+    retried = names_that("arrived", second.stdout)
+    seen = stages.find_where(stage => stage.0 == shown) else panic("part of a tick: {shown}")
+    kept = stages.find_where(stage => stage.1 == retried.join(" ")) else panic("left: {retried}")
+    expect second.exit_code == 0
+    expect not names_that("committed", first.stdout).any(name => retried.has(name))
+
+    // `show` can see a save that was never synced or reported, and the power may fail after that.
+    expect seen == kept or (seen == kept + 1 and not is_power_cut)
+    if first.exit_code == 0 {
+      expect retried == ["di"]
+      for event in ["ann committed", "bo committed", "cy committed", "di rolled", "flo shed"] {
+        expect first.stdout.contains("\n3 {event}")
+      }
+    }
+
+    power_loss()
+    expect run_command("show db").stdout == stages[3].0
+  })
+}
+
 test "two runs at once act as if one ran after the other" with scenarios {
   with_tool(() => {
     expect run_command("run db two").exit_code == 0
