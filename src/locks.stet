@@ -13,6 +13,10 @@ type Lock { mode: Mode = :shared, holders: Set<Ticket> = Set(), waiters: Deque<R
   // A writer never shares its lock.
   claim @mode is :shared or @holders.size <= 1
 
+spec fn Lock.places_of(self, ticket: Ticket) -> Int {
+  @waiters.items().count(waiter => waiter.ticket == ticket)
+}
+
 fn Lock.has_room_for(self, request: Request) -> Bool {
   others = @holders.size - if @holders.has(request.ticket) { 1 } else { 0 }
   others == 0 or not conflicts(@mode, request.mode)
@@ -51,6 +55,16 @@ fn Lock.grant_next(edit self) -> Ticket? {
 // What one transaction holds, and what it's blocked on.
 type Owner { keys: Set<Text> = Set(), awaited: (Text, Mode)? = none }
 
+fn Owner.note_grant(edit self, key: Str, edit load: Load) {
+  if @awaited.take() is not none { load.blocked -= @keys.size }
+  if @keys.add(key) { load.held += 1 }
+}
+
+fn Owner.note_wait(edit self, key: Str, mode: Mode, edit load: Load) {
+  @awaited = (key, mode)
+  load.blocked += @keys.size
+}
+
 // How many locks are held, and how many of those by blocked transactions. A key that two
 // transactions share counts twice.
 pub data Load { held: Int = 0, blocked: Int = 0 }
@@ -65,59 +79,124 @@ pub type Locks {
   claim @load.held == @owners.values().sum(owner => owner.keys.size)
   claim @load.blocked
     == @owners.values().sum(owner => if owner.awaited is none { 0 } else { owner.keys.size })
+  // A transaction is counted for just the locks that it has been granted.
+  claim every ticket: Ticket {
+    every key: Text { @lists(ticket, key) == @holds(ticket, key, :shared) }
+  }
+  // It's counted as blocked just while it's in a lock's queue, where it has only one place.
+  claim every ticket: Ticket {
+    every key: Text {
+      @places_in_queue(ticket, key) == if @awaits(ticket, key) { 1 } else { 0 }
+    }
+  }
+
+// Whether the key's lock has been granted to the transaction, in this mode or a stronger one.
+pub spec fn Locks.holds(self, ticket: Ticket, key: Str, mode: Mode) -> Bool {
+  @by_key.get(key) is some(lock)
+    and lock.holders.has(ticket)
+    and (mode is :shared or lock.mode is :exclusive)
+}
+
+spec fn Locks.places_in_queue(self, ticket: Ticket, key: Str) -> Int {
+  if @by_key.get(key) is some(lock) { lock.places_of(ticket) } else { 0 }
+}
+
+spec fn Locks.lists(self, ticket: Ticket, key: Str) -> Bool {
+  @owners.get(ticket) is some(owner) and owner.keys.has(key)
+}
+
+spec fn Locks.awaits(self, ticket: Ticket, key: Str) -> Bool {
+  @owners.get(ticket) is some(owner) and owner.awaited is some((awaited, _)) and awaited == key
+}
 
 pub fn Locks.new() -> Locks { Locks {} }
 
 // Returns whether the transaction now holds the lock. If it doesn't, it's blocked until a `release`
 // returns its ticket.
 pub fn Locks.acquire(edit self, ticket: Ticket, key: Str, mode: Mode) -> Bool {
+  edit owner = @owners.get_or_insert(ticket, Owner {})
+  if owner.awaited is not none { panic("a blocked transaction takes no steps") }
+
   is_granted = @by_key.get_or_insert(key, Lock {}).request(Request { ticket, mode })
-  if is_granted { @note_grant(ticket, key) } else { @note_wait(ticket, key, mode) }
+  if is_granted {
+    owner.note_grant(key, edit @load)
+  } else {
+    owner.note_wait(key, mode, edit @load)
+  }
+
   if not is_granted { @contested.add(key) }
   is_granted
 }
 
 // Gives up all that the transaction holds or waits for, and returns those whom that unblocks.
 pub fn Locks.release(edit self, ticket: Ticket) -> List<Ticket> {
-  owner = @owners.swap_remove(ticket) else return []
-  @load.held -= owner.keys.size
-  if owner.awaited is not none { @load.blocked -= owner.keys.size }
-
   var unblocked = List<Ticket>()
-  if owner.awaited is some((key, _)) {
-    @by_key[key].waiters.retain(waiter => waiter.ticket != ticket)
-    @pass_on(key, edit unblocked)
-  }
+  @leave_queue(ticket, edit unblocked)
 
-  for key in owner.keys {
-    @by_key[key].holders.swap_remove(ticket)
-    @pass_on(key, edit unblocked)
-  }
-
+  owner = @owners.swap_remove(ticket) else return unblocked
+  @load.held -= owner.keys.size
+  remove_holder(edit @by_key, ticket, owner.keys)
+  for key in owner.keys { @pass_on(key, edit unblocked) }
   unblocked
 }
 
-fn Locks.pass_on(edit self, key: Str, edit unblocked: List<Ticket>) {
-  while @by_key[key].grant_next() is some(ticket) {
-    @note_grant(ticket, key)
-    unblocked.push(ticket)
+fn remove_holder(edit by_key: Map<Text, Lock>, holder: Ticket, keys: Set<Text>) {
+  claim every key: Text { by_key.has(key) == (old by_key).has(key) }
+  claim every key, lock in by_key {
+    lock.mode == (old by_key)[key].mode and identical(lock.waiters, (old by_key)[key].waiters)
   }
 
+  claim every key, lock in by_key {
+    every ticket: Ticket {
+      lock.holders.has(ticket)
+        == ((old by_key)[key].holders.has(ticket) and not (ticket == holder and keys.has(key)))
+    }
+  }
+
+  for held in keys {
+    invariant every key: Text { by_key.has(key) == (old by_key).has(key) }
+    invariant every key, lock in by_key {
+      every ticket: Ticket {
+        lock.holders.has(ticket)
+          == ((old by_key)[key].holders.has(ticket)
+            and not (ticket == holder and keys.has(key) and not _rest.has(key)))
+      }
+    }
+
+    by_key[held].holders.swap_remove(holder)
+  }
+}
+
+fn Locks.leave_queue(edit self, ticket: Ticket, edit unblocked: List<Ticket>) {
+  claim not @is_blocked(ticket)
+
+  edit owner = @owners.get(ticket) else return
+  (key, _) = owner.awaited.take() else return
+  @load.blocked -= owner.keys.size
+  @by_key[key].waiters.retain(waiter => waiter.ticket != ticket)
+  @pass_on(key, edit unblocked)
+}
+
+fn Locks.pass_on(edit self, key: Str, edit unblocked: List<Ticket>) {
+  claim every ticket: Ticket {
+    if @is_blocked(ticket) { (old self).is_blocked(ticket) }
+  }
+
+  while @grant_next(key) is some(ticket) { unblocked.push(ticket) }
   if @by_key[key].waiters.is_empty() { @contested.swap_remove(key) }
   if @by_key[key].holders.is_empty() { @by_key.swap_remove(key) }
 }
 
-fn Locks.note_grant(edit self, ticket: Ticket, key: Str) {
-  edit owner = @owners.get_or_insert(ticket, Owner {})
-  if owner.awaited.take() is not none { @load.blocked -= owner.keys.size }
-  if owner.keys.add(key) { @load.held += 1 }
-}
+fn Locks.grant_next(edit self, key: Str) -> Ticket? {
+  claim every ticket: Ticket {
+    if @is_blocked(ticket) { (old self).is_blocked(ticket) }
+  }
 
-fn Locks.note_wait(edit self, ticket: Ticket, key: Str, mode: Mode) {
-  edit owner = @owners.get_or_insert(ticket, Owner {})
-  if owner.awaited is not none { panic("a blocked transaction takes no steps") }
-  owner.awaited = (key, mode)
-  @load.blocked += owner.keys.size
+  claim if result is none and @by_key[key].holders.is_empty() { @by_key[key].waiters.is_empty() }
+
+  ticket = try @by_key[key].grant_next()
+  @owners[ticket].note_grant(key, edit @load)
+  ticket
 }
 
 pub fn Locks.is_blocked(self, ticket: Ticket) -> Bool {
