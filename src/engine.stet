@@ -5,7 +5,7 @@ import ./forecast { Forecast }
 import ./line { Line }
 import ./locks { Load, Locks, Mode }
 import ./policy { Policy }
-import ./records { Draft, Records }
+import ./records { Draft, Records, Refusal }
 import ./script { Arrival, Step, Ticket, Ticks }
 
 // Only this many at the front of the line are considered, so that a long line costs no more time.
@@ -37,7 +37,35 @@ pub type Engine {
   events: List<Event> = [],
 }
   claim @line.max_overtakes == @policy.max_overtakes
-  claim every method { @policy == old @policy }
+  claim every method { @policy == old @policy and @arrivals == old @arrivals }
+  claim @line.overtaken.size <= @arrivals.size
+  claim every ticket, attempt in @running {
+    ticket < @arrivals.size and attempt.steps_done <= @arrivals[ticket].steps.size
+  }
+  // A transaction holds the lock of each step that it has done, until it ends or is shed.
+  claim every ticket, attempt in @running {
+    every done in 0..attempt.steps_done {
+      is_locked_for(@arrivals[ticket].steps[done], ticket, @locks)
+    }
+  }
+
+spec fn is_locked_for(step: Step, ticket: Ticket, granted: Locks) -> Bool {
+  every key: Text {
+    (not step.touches(key) or granted.holds(ticket, key, :shared))
+      and (not step.changes(key) or granted.holds(ticket, key, :exclusive))
+  }
+}
+
+spec fn Engine.done_steps(self, ticket: Ticket) -> [Step] {
+  attempt = @running.get(ticket) else return []
+  @arrivals[ticket].steps[..attempt.steps_done]
+}
+
+// No running transaction has read or written a record that another running one has written.
+pub proof fn work_never_overlaps(engine: Engine, writer: Ticket, other: Ticket, key: Text) {
+  require other != writer and engine.done_steps(writer).any(step => step.changes(key))
+  claim not engine.done_steps(other).any(step => step.touches(key))
+}
 
 // `arrivals` has to be in order of time.
 pub fn Engine.new(policy: Policy, take arrivals: List<Arrival>, take records: Records) -> Engine {
@@ -52,6 +80,7 @@ pub fn Engine.tick(edit self) -> List<Event>? fails ClockOverflow {
   // There's no other way out of the line, and no other way to change a record.
   claim never uses Line.admit except [Engine.admit]
   claim never uses records.apply except [Engine.commit]
+  claim never uses Draft.perform except [Engine.perform]
 
   time = @next_time() else {
     if @running.is_empty() and @line.waiting.is_empty() { return none }
@@ -163,13 +192,19 @@ fn Engine.take_step(edit self, ticket: Ticket) {
     return @block(ticket, key)
   }
 
-  @running[ticket].draft.perform(step, @records) catch refusal {
-    return @stop(ticket, :rolled_back(step, refusal))
-  }
-
-  @running[ticket].steps_done += 1
+  @perform(ticket, step) catch refusal { return @stop(ticket, :rolled_back(step, refusal)) }
   done_at = @now.checked_add(duration(step)) else fail ClockOverflow {}
   @turns.push((done_at, ticket), is_earlier)
+}
+
+fn Engine.perform(edit self, ticket: Ticket, step: Step) fails Refusal {
+  // A transaction does its steps in order, each only while it holds that step's lock.
+  proved require @running.get(ticket) is some(attempt)
+    and @arrivals[ticket].steps.get(attempt.steps_done) == step
+  proved require is_locked_for(step, ticket, @locks)
+
+  @running[ticket].draft.perform(step, @records)
+  @running[ticket].steps_done += 1
 }
 
 fn Engine.block(edit self, ticket: Ticket, key: Str) {

@@ -97,6 +97,15 @@ pub spec fn Locks.holds(self, ticket: Ticket, key: Str, mode: Mode) -> Bool {
     and (mode is :shared or lock.mode is :exclusive)
 }
 
+// Whether the transaction still holds all that it did, in at least as strong a mode.
+pub spec fn Locks.keeps_locks_of(self, ticket: Ticket, earlier: Locks) -> Bool {
+  every key: Text {
+    every mode: Mode {
+      if earlier.holds(ticket, key, mode) { @holds(ticket, key, mode) }
+    }
+  }
+}
+
 spec fn Locks.places_in_queue(self, ticket: Ticket, key: Str) -> Int {
   if @by_key.get(key) is some(lock) { lock.places_of(ticket) } else { 0 }
 }
@@ -114,6 +123,9 @@ pub fn Locks.new() -> Locks { Locks {} }
 // Returns whether the transaction now holds the lock. If it doesn't, it's blocked until a `release`
 // returns its ticket.
 pub fn Locks.acquire(edit self, ticket: Ticket, key: Str, mode: Mode) -> Bool {
+  claim if result { @holds(ticket, key, mode) } else { @is_blocked(ticket) }
+  claim every holder: Ticket { @keeps_locks_of(holder, old self) }
+
   edit owner = @owners.get_or_insert(ticket, Owner {})
   if owner.awaited is not none { panic("a blocked transaction takes no steps") }
 
@@ -130,6 +142,9 @@ pub fn Locks.acquire(edit self, ticket: Ticket, key: Str, mode: Mode) -> Bool {
 
 // Gives up all that the transaction holds or waits for, and returns those whom that unblocks.
 pub fn Locks.release(edit self, ticket: Ticket) -> List<Ticket> {
+  claim not @is_blocked(ticket) and every key: Text { not @holds(ticket, key, :shared) }
+  claim every other: Ticket { other == ticket or @keeps_locks_of(other, old self) }
+
   var unblocked = List<Ticket>()
   @leave_queue(ticket, edit unblocked)
 
@@ -169,6 +184,7 @@ fn remove_holder(edit by_key: Map<Text, Lock>, holder: Ticket, keys: Set<Text>) 
 
 fn Locks.leave_queue(edit self, ticket: Ticket, edit unblocked: List<Ticket>) {
   claim not @is_blocked(ticket)
+  claim every holder: Ticket { @keeps_locks_of(holder, old self) }
 
   edit owner = @owners.get(ticket) else return
   (key, _) = owner.awaited.take() else return
@@ -178,6 +194,8 @@ fn Locks.leave_queue(edit self, ticket: Ticket, edit unblocked: List<Ticket>) {
 }
 
 fn Locks.pass_on(edit self, key: Str, edit unblocked: List<Ticket>) {
+  claim every holder: Ticket { @keeps_locks_of(holder, old self) }
+  claim every ticket: Ticket { @owners.has(ticket) == (old @owners).has(ticket) }
   claim every ticket: Ticket {
     if @is_blocked(ticket) { (old self).is_blocked(ticket) }
   }
@@ -188,6 +206,8 @@ fn Locks.pass_on(edit self, key: Str, edit unblocked: List<Ticket>) {
 }
 
 fn Locks.grant_next(edit self, key: Str) -> Ticket? {
+  claim every holder: Ticket { @keeps_locks_of(holder, old self) }
+  claim every ticket: Ticket { @owners.has(ticket) == (old @owners).has(ticket) }
   claim every ticket: Ticket {
     if @is_blocked(ticket) { (old self).is_blocked(ticket) }
   }

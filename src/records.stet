@@ -31,7 +31,7 @@ pub fn Draft.new() -> Draft { Draft {} }
 // The latest write to each key.
 pub fn Draft.final_writes(self) -> List<Entry> { @writes.values() }
 
-// The caller has to hold the step's lock.
+// The engine's claims show that it only calls this while the transaction holds the step's lock.
 pub fn Draft.perform(edit self, step: Step, records: Records) fails Refusal {
   match step {
     :read(key) => @reads.push(Entry { key, value: @value(key, records) })

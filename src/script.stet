@@ -17,6 +17,16 @@ pub type Step =
   | at_most(key: Text, bound: Int)
   | work(ticks: WorkTicks)
 
+// These two say, for claims, which record a step may read or write, and which it writes.
+pub spec fn Step.touches(self, key: Str) -> Bool {
+  @changes(key)
+    or (self is :read(named) | :at_least(named, _) | :at_most(named, _) and named == key)
+}
+
+pub spec fn Step.changes(self, key: Str) -> Bool {
+  self is :set(named, _) | :add(named, _) | :delete(named) and named == key
+}
+
 pub type WorkTicks = Int where it >= 1
 
 // `kind` is the transaction's type, such as "housing".
