@@ -7,6 +7,7 @@ import ./locks { Load, Locks, Mode }
 import ./policy { Policy }
 import ./records { Draft, Records, Refusal }
 import ./script { Arrival, Step, Ticket, Ticks }
+import ./serial { after_steps }
 
 // Only this many at the front of the line are considered, so that a long line costs no more time.
 const lookahead = 64
@@ -18,6 +19,47 @@ pub type ClockOverflow {}
 
 // One try at a transaction, from its admission until it ends or is shed.
 type Attempt { steps_done: Size = 0, draft: Draft = Draft.new() }
+
+// Whether the draft has what the steps so far would make of a record whose value is `saved`.
+spec fn Attempt.is_as_if_alone(self, steps: [Step], key: Str, saved: Text?) -> Bool {
+  opaque
+  @steps_done <= steps.size
+    and after_steps(steps[..@steps_done], key, saved) returns value
+    and value == @draft.over(key, saved)
+}
+
+fn Attempt.new() -> Attempt {
+  claim result.steps_done == 0 and every key: Text { not result.draft.has_written(key) }
+  claim every steps: List<Step> {
+    every key: Text {
+      every saved: Text? { result.is_as_if_alone(steps, key, saved) }
+    }
+  }
+
+  Attempt {}
+}
+
+fn Attempt.advance(edit self, steps: [Step], committed: Records) fails Refusal {
+  require @steps_done < steps.size
+  claim @steps_done == old @steps_done + if succeeds { 1 } else { 0 }
+  claim every key: Text {
+    if @draft.has_written(key) {
+      (old @draft).has_written(key) or steps[old @steps_done].changes(key)
+    }
+  }
+
+  claim every key: Text {
+    every saved: Text? {
+      if (old self).is_as_if_alone(steps, key, saved)
+          and (saved == committed.get(key) or not steps[old @steps_done].touches(key)) {
+        @is_as_if_alone(steps, key, saved)
+      }
+    }
+  }
+
+  @draft.perform(steps[@steps_done], committed)
+  @steps_done += 1
+}
 
 // When a transaction that isn't blocked takes its next step.
 type Turn = (Ticks, Ticket)
@@ -46,6 +88,23 @@ pub type Engine {
   claim every ticket, attempt in @running {
     every done in 0..attempt.steps_done {
       is_locked_for(@arrivals[ticket].steps[done], ticket, @locks)
+    }
+  }
+  // Its unsaved writes are all to records that it has locked for writing.
+  claim every ticket, attempt in @running {
+    every key: Text {
+      if attempt.draft.has_written(key) { @locks.holds(ticket, key, :exclusive) }
+    }
+  }
+  // A draft is what its steps would give if they ran now, alone. That stays true whatever is
+  // committed to the records that it hasn't locked.
+  claim every ticket, attempt in @running {
+    every key: Text {
+      every saved: Text? {
+        if saved == @records.get(key) or not @locks.holds(ticket, key, :shared) {
+          attempt.is_as_if_alone(@arrivals[ticket].steps, key, saved)
+        }
+      }
     }
   }
 
@@ -154,7 +213,7 @@ fn Engine.admit(edit self, position: Size) -> Ticket {
   ticket = @line.admit(position)
   @report(ticket, :admitted(@locks.load))
   @giving_way.swap_remove(ticket)
-  @running[ticket] = Attempt {}
+  @running[ticket] = Attempt.new()
   if @policy.avoids_collisions { @forecast.note_start(@arrivals[ticket].kind) }
   ticket
 }
@@ -192,19 +251,18 @@ fn Engine.take_step(edit self, ticket: Ticket) {
     return @block(ticket, key)
   }
 
-  @perform(ticket, step) catch refusal { return @stop(ticket, :rolled_back(step, refusal)) }
+  @perform(ticket) catch refusal { return @stop(ticket, :rolled_back(step, refusal)) }
   done_at = @now.checked_add(duration(step)) else fail ClockOverflow {}
   @turns.push((done_at, ticket), is_earlier)
 }
 
-fn Engine.perform(edit self, ticket: Ticket, step: Step) fails Refusal {
-  // A transaction does its steps in order, each only while it holds that step's lock.
+fn Engine.perform(edit self, ticket: Ticket) fails Refusal {
+  // A step is only done while its transaction holds its lock.
   proved require @running.get(ticket) is some(attempt)
-    and @arrivals[ticket].steps.get(attempt.steps_done) == step
-  proved require is_locked_for(step, ticket, @locks)
+    and @arrivals[ticket].steps.get(attempt.steps_done) is some(step)
+    and is_locked_for(step, ticket, @locks)
 
-  @running[ticket].draft.perform(step, @records)
-  @running[ticket].steps_done += 1
+  @running[ticket].advance(@arrivals[ticket].steps, @records)
 }
 
 fn Engine.block(edit self, ticket: Ticket, key: Str) {
@@ -222,7 +280,16 @@ fn Engine.block(edit self, ticket: Ticket, key: Str) {
 }
 
 fn Engine.commit(edit self, ticket: Ticket) {
-  draft = @running[ticket].draft
+  proved require @running.get(ticket) is some(attempt)
+    and attempt.steps_done == @arrivals[ticket].steps.size
+
+  // The records change as if the whole transaction ran now, alone, and met its requirements.
+  claim every key: Text {
+    @records.get(key) == after_steps(@arrivals[ticket].steps, key, (old @records).get(key))
+  }
+
+  // The attempt ends first, since its draft is out of date once the records have changed.
+  draft = (@running.swap_remove(ticket) else panic("only a running transaction commits")).draft
   writes = draft.final_writes()
   records.apply(edit @records, writes)
   @stop(ticket, :committed(writes, draft.reads))
