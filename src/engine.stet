@@ -7,7 +7,7 @@ import ./locks { Load, Locks, Mode }
 import ./policy { Policy }
 import ./records { Draft, Records, Refusal }
 import ./script { Arrival, Step, Ticket, Ticks }
-import ./serial { after_steps }
+import ./serial { after_events, after_steps, has_serial_writes }
 
 // Only this many at the front of the line are considered, so that a long line costs no more time.
 const lookahead = 64
@@ -66,7 +66,7 @@ type Turn = (Ticks, Ticket)
 
 pub type Engine {
   policy: Policy,
-  arrivals: List<Arrival>,
+  pub readonly arrivals: List<Arrival>,
   pub readonly records: Records,
   line: Line,
   pub readonly now: Ticks = 0,
@@ -77,6 +77,8 @@ pub type Engine {
   giving_way: Map<Ticket, Ticket> = Map(),
   turns: Heap<Turn> = Heap(),
   events: List<Event> = [],
+  // The records as they were before `events`, which is as far as the caller has been told.
+  pub readonly reported: ProofOnly<Records>,
 }
   claim @line.max_overtakes == @policy.max_overtakes
   claim every method { @policy == old @policy and @arrivals == old @arrivals }
@@ -107,6 +109,13 @@ pub type Engine {
       }
     }
   }
+  // The events account for every change to the records.
+  claim every key: Text {
+    @records.get(key) == after_events(@events, key, @reported.get(key))
+  }
+  claim every key: Text {
+    has_serial_writes(@events, @arrivals, key, @reported.get(key))
+  }
 
 spec fn is_locked_for(step: Step, ticket: Ticket, granted: Locks) -> Bool {
   every key: Text {
@@ -128,7 +137,13 @@ pub proof fn work_never_overlaps(engine: Engine, writer: Ticket, other: Ticket, 
 
 // `arrivals` has to be in order of time.
 pub fn Engine.new(policy: Policy, take arrivals: List<Arrival>, take records: Records) -> Engine {
-  Engine { policy, arrivals, records, line: Line.new(policy.max_overtakes) }
+  Engine {
+    policy,
+    arrivals,
+    records,
+    reported: proof_only(records),
+    line: Line.new(policy.max_overtakes),
+  }
 }
 
 pub fn Engine.load(self) -> Load { @locks.load }
@@ -140,6 +155,14 @@ pub fn Engine.tick(edit self) -> List<Event>? fails ClockOverflow {
   claim never uses Line.admit except [Engine.admit]
   claim never uses records.apply except [Engine.commit]
   claim never uses Draft.perform except [Engine.perform]
+
+  // The writes that it returns are those of running its commits one at a time, and no others.
+  claim if succeeds and result is some(happened) {
+    identical(@reported, @records) and every key: Text {
+      has_serial_writes(happened, @arrivals, key, (old @reported).get(key))
+        and @records.get(key) == after_events(happened, key, (old @reported).get(key))
+    }
+  }
 
   time = @next_time() else {
     if @running.is_empty() and @line.waiting.is_empty() { return none }
@@ -153,6 +176,7 @@ pub fn Engine.tick(edit self) -> List<Event>? fails ClockOverflow {
   while @shed_overload() { @take_turns() }
   @admit_waiting()
   @report_postponed(first_new)
+  @reported = proof_only(@records)
   replace(edit @events, [])
 }
 
@@ -165,6 +189,9 @@ fn Engine.next_time(self) -> Ticks? {
 }
 
 fn Engine.report(edit self, ticket: Ticket, take change: Change) {
+  // `commit` adds its own event, together with the change to the records.
+  proved require change is not :committed(_, _)
+
   @events.push(Event { time: @now, ticket, change })
 }
 
@@ -251,7 +278,11 @@ fn Engine.take_step(edit self, ticket: Ticket) {
     return @block(ticket, key)
   }
 
-  @perform(ticket) catch refusal { return @stop(ticket, :rolled_back(step, refusal)) }
+  @perform(ticket) catch refusal {
+    @report(ticket, :rolled_back(step, refusal))
+    return @stop(ticket)
+  }
+
   done_at = @now.checked_add(duration(step)) else fail ClockOverflow {}
   @turns.push((done_at, ticket), is_earlier)
 }
@@ -292,7 +323,8 @@ fn Engine.commit(edit self, ticket: Ticket) {
   draft = (@running.swap_remove(ticket) else panic("only a running transaction commits")).draft
   writes = draft.final_writes()
   records.apply(edit @records, writes)
-  @stop(ticket, :committed(writes, draft.reads))
+  @events.push(Event { time: @now, ticket, change: :committed(writes, draft.reads) })
+  @stop(ticket)
 }
 
 // While the share is over its limit, sheds blocked transactions that hold others up, the latest
@@ -327,15 +359,15 @@ fn Engine.shed(edit self, ticket: Ticket, cause: ShedCause) {
     @giving_way[ticket] = rival
   }
 
-  @stop(ticket, :shed(cause))
+  @report(ticket, :shed(cause))
+  @stop(ticket)
   @line.rejoin(ticket)
 }
 
 // Drops the attempt with its draft, and passes its locks on.
-fn Engine.stop(edit self, ticket: Ticket, take change: Change) {
+fn Engine.stop(edit self, ticket: Ticket) {
   @running.swap_remove(ticket)
   if @policy.avoids_collisions { @forecast.note_stop(@arrivals[ticket].kind) }
-  @report(ticket, change)
   for unblocked in @locks.release(ticket) {
     @report(unblocked, :unblocked)
     @turns.push((@now, unblocked), is_earlier)

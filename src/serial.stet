@@ -1,6 +1,7 @@
 // What steps and writes mean for one record, when nothing else is running. Only claims use this.
+import ./events { Event }
 import ./records { Entry, Refusal }
-import ./script { Step }
+import ./script { Arrival, Step }
 
 // The record's value after these steps. It fails if one of them would roll the transaction back.
 pub spec fn after_steps(steps: [Step], key: Str, start: Text?) -> Text? fails Refusal {
@@ -34,4 +35,35 @@ spec fn as_number(value: Text?) -> Int fails Refusal {
 pub spec fn after_writes(writes: [Entry], key: Str, start: Text?) -> Text? {
   last = writes.last() else return start
   if last.key == key { last.value } else { after_writes(writes[..writes.size - 1], key, start) }
+}
+
+// The record's value after the writes that these events report.
+pub spec fn after_events(happened: [Event], key: Str, start: Text?) -> Text? {
+  last = happened.last() else return start
+  value = after_events(happened[..happened.size - 1], key, start)
+  if last.change is :committed(writes, _) { after_writes(writes, key, value) } else { value }
+}
+
+// The record's value if the transactions that commit in these events ran one at a time. It goes by
+// the script alone, so work that was shed or rolled back plays no part.
+pub spec fn after_commits(happened: [Event], arrivals: [Arrival], key: Str, start: Text?) -> Text?
+    fails Refusal {
+  last = happened.last() else return start
+  value = after_commits(happened[..happened.size - 1], arrivals, key, start)
+  if last.change is :committed(_, _) and arrivals.get(last.ticket) is some(arrival) {
+    after_steps(arrival.steps, key, value)
+  } else {
+    value
+  }
+}
+
+// Whether the writes that these events report have just the effect of their commits' steps.
+pub spec fn has_serial_writes(
+  happened: [Event],
+  arrivals: [Arrival],
+  key: Str,
+  start: Text?,
+) -> Bool {
+  after_commits(happened, arrivals, key, start) returns value
+    and value == after_events(happened, key, start)
 }
