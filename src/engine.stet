@@ -137,6 +137,9 @@ pub proof fn work_never_overlaps(engine: Engine, writer: Ticket, other: Ticket, 
 
 // `arrivals` has to be in order of time.
 pub fn Engine.new(policy: Policy, take arrivals: List<Arrival>, take records: Records) -> Engine {
+  claim result.policy == policy and result.arrivals == old arrivals
+  claim identical(result.reported, old records)
+
   Engine {
     policy,
     arrivals,

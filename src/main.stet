@@ -3,6 +3,7 @@ import cli
 import error
 import io
 import system
+import server/wal
 import ./engine { ClockOverflow, Engine }
 import ./events { Event }
 import ./forecast { Forecast }
@@ -11,6 +12,7 @@ import ./records { Records }
 import ./report
 import ./rush
 import ./script { Arrival, InvalidLine }
+import ./serial { after_commits, after_events, after_writes, has_serial_writes }
 import ./store { Batch, Contents, NameTaken, Store }
 import ./tally { Tally }
 
@@ -80,11 +82,23 @@ fn skip_committed(scripted: [Arrival], saved: Contents) -> List<Arrival> {
 }
 
 fn run(folder: Path, scripted: [Arrival], options: Run) {
+  // There's no other way to add to the log, or to print an event.
+  claim never uses wal.BlockingLog.append except [Store.save]
+  claim never uses Store.save except [publish]
+  claim never uses Event.describe except [publish]
+
   var database = store.open(folder)
   arrivals = skip_committed(scripted, database.contents)
   var machine = Engine.new(options.control.policy(), arrivals, database.contents.records)
   var totals = Tally.new()
   while machine.tick() is some(happened) {
+    // The store's records and the engine's never drift apart.
+    invariant every key: Text {
+      database.contents.records.get(key) == machine.reported.get(key)
+    }
+
+    invariant machine.arrivals == arrivals
+
     totals.add(machine.now, happened, machine.load())
     publish(edit database, happened, arrivals, options.trace)
   }
@@ -94,12 +108,39 @@ fn run(folder: Path, scripted: [Arrival], options: Run) {
 
 // Saves one tick's commits, and then prints its events if they're wanted.
 fn publish(edit database: Store, happened: [Event], arrivals: [Arrival], is_traced: Bool) {
-  // A tick that has a commit isn't printed, and the run doesn't go on, until a save has succeeded.
-  claim before Console.print(_) {
-    if happened.any(is_commit) { Store.save returned _ }
+  proved require every key: Text {
+    has_serial_writes(happened, arrivals, key, database.contents.records.get(key))
   }
 
-  claim if succeeds and happened.any(is_commit) { Store.save returned _ }
+  spec earlier = old database.contents.records
+  spec has_commit = any event in happened { event.change is :committed(_, _) }
+
+  // A tick that has a commit isn't printed, and the run doesn't go on, until a save has succeeded.
+  claim before Console.print(_) {
+    if has_commit { Store.save returned _ }
+  }
+
+  claim if succeeds and has_commit { Store.save returned _ }
+
+  // That's its only save. It has just the names of the tick's commits, and changes each record just
+  // as their steps would, so it has nothing from work that was shed or rolled back.
+  claim Store.save.calls.size <= 1
+  claim before Store.save(_, batch) {
+    every name: Text { batch.names(name) == has_commit_of(name, happened, arrivals) }
+  }
+
+  claim before Store.save(_, batch) {
+    every key: Text {
+      after_writes(batch.writes, key, earlier.get(key))
+        == after_commits(happened, arrivals, key, earlier.get(key))
+    }
+  }
+
+  claim if succeeds {
+    every key: Text {
+      database.contents.records.get(key) == after_events(happened, key, earlier.get(key))
+    }
+  }
 
   if happened.any(is_commit) { database.save(commits_in(happened, arrivals)) }
   if is_traced {
@@ -109,9 +150,37 @@ fn publish(edit database: Store, happened: [Event], arrivals: [Arrival], is_trac
 
 fn is_commit(event: Event) -> Bool { event.change is :committed(_, _) }
 
+spec fn has_commit_of(name: Str, happened: [Event], arrivals: [Arrival]) -> Bool {
+  any event in happened {
+    event.change is :committed(_, _)
+      and arrivals.get(event.ticket) is some(arrival)
+      and arrival.name == name
+  }
+}
+
 fn commits_in(happened: [Event], arrivals: [Arrival]) -> Batch {
+  claim every name: Text {
+    result.names(name) == has_commit_of(name, happened, arrivals)
+  }
+
+  claim every key: Text {
+    every start: Text? {
+      after_writes(result.writes, key, start) == after_events(happened, key, start)
+    }
+  }
+
   var batch = Batch {}
-  for event in happened {
+  for at, event in happened {
+    invariant every name: Text {
+      batch.names(name) == has_commit_of(name, happened[..at], arrivals)
+    }
+
+    invariant every key: Text {
+      every start: Text? {
+        after_writes(batch.writes, key, start) == after_events(happened[..at], key, start)
+      }
+    }
+
     :committed(writes, _) = event.change else continue
     batch.writes.extend(writes)
     batch.receipts.push(store.receipt_for(arrivals[event.ticket]))

@@ -37,6 +37,12 @@ pub spec fn after_writes(writes: [Entry], key: Str, start: Text?) -> Text? {
   if last.key == key { last.value } else { after_writes(writes[..writes.size - 1], key, start) }
 }
 
+pub proof fn writes_join(first: [Entry], second: [Entry], key: Str, start: Text?) {
+  about after_writes(first + second, key, start)
+  claim after_writes(first + second, key, start)
+    == after_writes(second, key, after_writes(first, key, start))
+}
+
 // The record's value after the writes that these events report.
 pub spec fn after_events(happened: [Event], key: Str, start: Text?) -> Text? {
   last = happened.last() else return start

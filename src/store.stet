@@ -6,6 +6,7 @@ import xxh
 import server/wal
 import ./records { Entry, Records }
 import ./script { Arrival }
+import ./serial { after_writes }
 
 const log_name = "commits"
 
@@ -21,16 +22,39 @@ pub data Batch { writes: List<Entry> = [], receipts: List<Receipt> = [] }
 
 Batch is Bytes { is_saved = true }
 
+pub spec fn Batch.names(self, name: Str) -> Bool { @receipts.any(receipt => receipt.name == name) }
+
 pub type Contents { pub readonly records: Records = Map(), fingerprints: Map<Text, u64> = Map() }
 
 pub fn Contents.empty() -> Contents { Contents {} }
 
+pub spec fn Contents.has_committed(self, name: Str) -> Bool { @fingerprints.has(name) }
+
+// Whether this is `earlier` with all of the batch's writes and names, and no other change to those.
+pub spec fn Contents.follows(self, earlier: Contents, batch: Batch) -> Bool {
+  (every key: Text {
+    @records.get(key) == after_writes(batch.writes, key, earlier.records.get(key))
+  })
+    and every name: Text {
+      @has_committed(name) == (earlier.has_committed(name) or batch.names(name))
+    }
+}
+
 fn Contents.apply(edit self, batch: Batch) {
+  claim @follows(old self, batch)
+
   records.apply(edit @records, batch.writes)
   for receipt in batch.receipts { @fingerprints[receipt.name] = receipt.fingerprint }
 }
 
 fn Contents.replay(edit self, record: [u8]) -> Bool {
+  // Reading a record back has the effect that saving it had.
+  claim if bytes.try_decode<Batch>(record) is some(saved) {
+    result and @follows(old self, saved)
+  } else {
+    not result
+  }
+
   batch = bytes.try_decode<Batch>(record) else return false
   @apply(batch)
   true
@@ -86,6 +110,15 @@ pub fn open(folder: Path) -> Store fails error.Error {
 
 // Returns once the whole batch is on the disk.
 pub fn Store.save(edit self, batch: Batch) fails error.Error {
+  // The log takes one record, which reads back as this batch.
+  claim before wal.BlockingLog.append(_, record) { bytes.try_decode<Batch>(record) == batch }
+  claim wal.BlockingLog.append.calls.size <= 1
+  claim if succeeds { wal.BlockingLog.append returned _ }
+  claim if succeeds { @contents.follows(old @contents, batch) }
+
+  // A checkpoint replaces the log, so it has to include this batch.
+  claim before Contents.dump(dumped, _) { dumped.follows(old @contents, batch) }
+
   @log.append(bytes.encode(batch))
   @contents.apply(batch)
   @log.checkpoint_if_due(put => @contents.dump(put))
