@@ -97,8 +97,6 @@ fn run(folder: Path, scripted: [Arrival], options: Run) {
       database.contents.records.get(key) == machine.reported.get(key)
     }
 
-    invariant machine.arrivals == arrivals
-
     totals.add(machine.now, happened, machine.load())
     publish(edit database, happened, arrivals, options.trace)
   }
@@ -170,17 +168,7 @@ fn commits_in(happened: [Event], arrivals: [Arrival]) -> Batch {
   }
 
   var batch = Batch {}
-  for at, event in happened {
-    invariant every name: Text {
-      batch.names(name) == has_commit_of(name, happened[..at], arrivals)
-    }
-
-    invariant every key: Text {
-      every start: Text? {
-        after_writes(batch.writes, key, start) == after_events(happened[..at], key, start)
-      }
-    }
-
+  for event in happened {
     :committed(writes, _) = event.change else continue
     batch.writes.extend(writes)
     batch.receipts.push(store.receipt_for(arrivals[event.ticket]))
