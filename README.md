@@ -59,22 +59,42 @@ A transaction keeps its locks until it ends, and commits after its last step.
   arrivals first. So does the latest arrival in a deadlock. They start again from their first step.
 
 ## What's proved
-- Nothing is admitted while the blocked share is over its limit, and that share is what a fresh count
-  of each transaction's locks would give. That those lists match the locks granted is only tested.
+- Nothing is admitted while the blocked share is over its limit. That share counts just the locks
+  that have been granted, and counts as blocked just those whose holder is in a lock's queue.
 - Nobody is overtaken more than the set number of times, over all of its stays in line.
 - Shedding changes no record, drops the transaction's unsaved writes, and puts it back in a line
   that's always in order of arrival. No step changes a record until its transaction has done them all.
-- A key that's locked for writing has only one holder.
-- A tick that has a commit is printed only after a save has succeeded. What's in that save is only
-  tested.
+- A step is only done while its transaction holds its lock, which it keeps until it ends or is shed.
+  A key that's locked for writing has only one holder. So no running transaction has read or written
+  a record that another running one has written.
+- A commit changes the records just as its transaction would if it ran alone at that moment, and
+  its `require` steps would all pass then.
+- A tick that has a commit is printed only after the log has accepted one save for it. That save has
+  just the names of the tick's commits, and changes the records just as their steps would, one
+  transaction at a time. So it has all of their writes, and none from work that was shed or rolled
+  back. Replaying that save has the same effect on the records and the names.
 - Only `run` writes to the disk.
 
+The proofs stop at the log, which is Stet's `server/wal`, and start from the steps and the settings
+that the engine is given. They don't say that anything ever commits.
+
 ## What's only tested
-- The outcome matches running the transactions one at a time, and every transaction ends. Both are
-  tested on generated rushes. If work were ever left with nothing able to move, the run would panic.
+- Every transaction ends, and ends once. The values that it reads, and whether it rolls back, match
+  running the transactions one at a time. These are tested on generated rushes, whose blocked share
+  is also worked out afresh from the script at each admission.
+- The files give back what was saved. Generated rushes are run through the command, and the records
+  and names are read back after a power loss.
 - Reported commits survive a kill, a power loss and a failing disk, and none is saved in part or
-  twice. The log is Stet's `server/wal`. A damaged log and two runs at once are tested too.
-- Reading scripts, finding deadlocks, learning, choosing what to shed, and the tables' numbers.
+  twice. The faults are also aimed at a tick with several commits, and at checkpoints that are made
+  to come early. Checkpoints at their real size, of 4 MiB, are only run without faults. A damaged
+  log and two runs at once are tested too.
+- `--limit` and `--overtakes` reach the engine, in both `run` and `compare`.
+- Reading scripts, skipping what has committed, finding deadlocks, learning, choosing what to shed,
+  and the tables' numbers.
+
+## What's checked at run time
+A run panics if work is left with nothing able to move, if a blocked transaction asks for another
+lock, or if one that isn't blocked is shed.
 
 ## Size
 Records and the script are held in memory. A day of 100,000 students (300,000 transactions) took 13

@@ -39,6 +39,7 @@ fn Attempt.new() -> Attempt {
   Attempt {}
 }
 
+// Does the next step, which depends on no record but the one that it names.
 fn Attempt.advance(edit self, steps: [Step], committed: Records) fails Refusal {
   require @steps_done < steps.size
   claim @steps_done == old @steps_done + if succeeds { 1 } else { 0 }

@@ -155,6 +155,7 @@ pub fn Locks.release(edit self, ticket: Ticket) -> List<Ticket> {
   unblocked
 }
 
+// Takes the holder out of these keys' locks, and changes nothing else.
 fn remove_holder(edit by_key: Map<Text, Lock>, holder: Ticket, keys: Set<Text>) {
   claim every key: Text { by_key.has(key) == (old by_key).has(key) }
   claim every key, lock in by_key {
