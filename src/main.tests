@@ -181,6 +181,19 @@ test "two runs at once act as if one ran after the other" with scenarios {
   })
 }
 
+test "show works while a run makes a checkpoint" with scenarios {
+  large_write = "0 t large: set filler {"x".repeat(4 << 20)}"
+  with_tool(() => {
+    expect run_command("run db two").exit_code == 0
+    check_concurrent(
+      "show db --prefix beds",
+      "run db -",
+      reads: ["show db --prefix room"],
+      second_input: large_write,
+    )
+  })
+}
+
 // Worked out by hand: b waits for k from tick 1 to 4, holding 1 of the 2 locks. In all, a holds k
 // for 4 ticks, and b holds j for 5 and k for 1.
 test "the summary says where the time went" with scenarios {
