@@ -181,16 +181,22 @@ test "two runs at once act as if one ran after the other" with scenarios {
   })
 }
 
-test "show works while a run makes a checkpoint" with scenarios {
-  large_write = "0 t large: set filler {"x".repeat(4 << 20)}"
+test "a command that only reads works at any moment of a run" with scenarios {
+  set_time_limit(120s)
+  reader = each("show db --prefix beds", "compare two --from db")
+
+  // The run creates the database, makes a commit, or writes enough for a checkpoint too. Each is
+  // one change to what a reader sees, so the reader has to come before it or after it.
+  (is_new, value_size) = each((true, 1), (false, 1), (false, 4 << 20))
+  input = "0 t writer: set filler {"x".repeat(value_size)}"
+    + if is_new { "" } else { "; add beds -1" }
   with_tool(() => {
-    expect run_command("run db two").exit_code == 0
-    check_concurrent(
-      "show db --prefix beds",
-      "run db -",
-      reads: ["show db --prefix room"],
-      second_input: large_write,
-    )
+    if not is_new {
+      expect run_command("run db -", input: "0 t early: add beds 1").exit_code == 0
+    }
+
+    check_concurrent(reader, "run db -", reads: ["show db --prefix beds"], second_input: input)
+    check_concurrent("run db -", reader, reads: ["show db --prefix beds"], first_input: input)
   })
 }
 
