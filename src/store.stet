@@ -1,4 +1,5 @@
 // A database on disk: a folder with a write-ahead log of commits, which checkpoints keep short.
+import backoff
 import bytes { Bytes }
 import error
 import io
@@ -86,9 +87,20 @@ fn refuse_file(folder: Path) fails error.Error {
   }
 }
 
-// Reads a database without changing or locking it.
+// Reads a database without changing or locking it. It starts again if a run's checkpoint replaces
+// the log meanwhile.
 pub fn read(folder: Path) -> Contents fails error.Error {
   refuse_file(folder)
+  backoff.retry(
+    () => read_once(folder),
+    e => e.cause is :busy,
+    max_attempts: 20,
+    first_delay: 10ms,
+    max_delay: 1s,
+  )
+}
+
+fn read_once(folder: Path) -> Contents fails error.Error {
   var contents = Contents {}
   wal.read(folder, log_name, record => contents.replay(record))
   contents
