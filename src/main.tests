@@ -1,6 +1,7 @@
 // These tests run the real main on a simulated machine.
 import server/scenarios {
-  CommandResult, check_concurrent, power_loss, read_file_bytes, run_command, write_file,
+  CommandResult, check_concurrent, power_loss, read_file_bytes, remove_file, run_command,
+  write_file,
 }
 import ./model { random_rush, run_alone }
 
@@ -344,5 +345,18 @@ test "damage before the last commit is reported, and the files are left as they 
     }
 
     expect read_file_bytes("db/commits.0") == log
+  })
+}
+
+const missing_message =
+  "pileup: there's no database in that folder, or one of its files is missing\n"
+
+test "a database that has lost a file isn't just said not to exist" with scenarios {
+  with_tool(() => {
+    expect run_command("run db two").exit_code == 0
+    remove_file(each("db/commits.0", "db/commits.1"))
+    for command in ["show db", "compare two --from db"] {
+      expect run_command(command) == CommandResult { exit_code: 1, stderr: missing_message }
+    }
   })
 }
