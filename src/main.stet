@@ -232,7 +232,9 @@ fn main() -> u8 {
       InvalidLine(e) => report_error(2, "line {e.line_number}: {e.problem.message}")
       NameTaken(e) => report_error(2, "{e.name} has already committed, with other steps")
       ClockOverflow(_) => report_error(2, "the clock would pass tick 2^63 - 1")
-      error.Error(e) if e.cause is :missing => report_error(1, "there's no database in that folder")
+      error.Error(e) if e.cause is :missing => {
+        report_error(1, "there's no database in that folder, or one of its files is missing")
+      }
       error.Error(e) if e.cause is :busy => report_error(1, "another run is using the database")
       error.Error(e) => report_error(1, e.operator_message())
     }

@@ -96,10 +96,12 @@ test "after any rush, the files hold the commits' writes and names, and nothing 
   })
 }
 
+const missing_message =
+  "pileup: there's no database in that folder, or one of its files is missing\n"
+
 test "a missing database and a clock that runs out are reported" with scenarios {
   with_tool(() => {
-    expect run_command("show db")
-      == CommandResult { exit_code: 1, stderr: "pileup: there's no database in that folder\n" }
+    expect run_command("show db") == CommandResult { exit_code: 1, stderr: missing_message }
     expect run_command("run two two")
       == CommandResult { exit_code: 1, stderr: "pileup: a database has to be a folder\n" }
     expect run_command("run db two").exit_code == 0
@@ -347,9 +349,6 @@ test "damage before the last commit is reported, and the files are left as they 
     expect read_file_bytes("db/commits.0") == log
   })
 }
-
-const missing_message =
-  "pileup: there's no database in that folder, or one of its files is missing\n"
 
 test "a database that has lost a file isn't just said not to exist" with scenarios {
   with_tool(() => {
