@@ -90,13 +90,43 @@ fn Observer.load_at(edit self, time: Int) -> Load {
   load
 }
 
-// Rules 1 and 5, for one tick.
-fn Observer.check_admissions(edit self, arrivals: [Arrival], happened: [Event], rules: Policy) {
+fn Progress.awaited_key(self) -> Text? {
+  if not @is_blocked { return none }
+  match @steps[@begun] {
+    :read(key) | :at_least(key, _) | :at_most(key, _) => key
+    :set(key, _) | :add(key, _) | :delete(key) => key
+    :work(_) => panic("work needs no lock")
+  }
+}
+
+// Over the limit, that's the latest arrival that's blocked and holds another up, unless it's the
+// earliest that's running.
+fn Observer.next_to_shed(edit self, time: Int, rules: Policy) -> Int? {
+  load = @load_at(time)
+  if 100 * load.blocked <= rules.limit * load.held { return none }
+  for ticket in reverse @running.keys().sorted()[1..] {
+    if not @running[ticket].is_blocked { continue }
+    held = @running[ticket].locks()
+    for other, progress in @running {
+      if other != ticket and progress.awaited_key() is some(key) and held.has(key) { return ticket }
+    }
+  }
+
+  none
+}
+
+// Rules 1 and 5, and the choice of what to shed, for one tick.
+fn Observer.check_tick(edit self, arrivals: [Arrival], happened: [Event], rules: Policy) {
   for event in happened {
     if event.change is :admitted(reported) {
       load = @load_at(event.time)
       expect 100 * load.blocked <= rules.limit * load.held
       expect reported == load
+    }
+
+    if event.change is :shed(cause) {
+      expect @running.keys().min() != event.ticket
+      if cause is :overload { expect @next_to_shed(event.time, rules) == event.ticket }
     }
 
     @follow(event, arrivals[event.ticket].steps)
@@ -127,8 +157,9 @@ test "any rush keeps the rules" (seed: Int, limit: Percent, max_overtakes: Overt
   var engine = Engine.new(rules, arrivals, Map()), history = List<Event>()
   var observer = Observer {}
   while engine.tick() is some(happened) {
-    observer.check_admissions(arrivals, happened, rules)
+    observer.check_tick(arrivals, happened, rules)
     expect engine.load() == observer.load_at(engine.now)
+    expect observer.next_to_shed(engine.now, rules) is none
     history.append(happened)
   }
 
