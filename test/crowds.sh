@@ -20,3 +20,32 @@ crowd "pairs that clear one at a time" '
     print "100 t a" i ": set k" i " 1; work " i + 5
     print "100 t b" i ": set j" i " 1; set k" i " 2"
   }'
+
+crowd "readers that hold up a writer, beside a queue" '
+  for (i = 0; i < n; i++) print "100 t r" i ": read rules; work " 2 * n
+  print "100 t writer: work 1; set rules 1"
+  for (i = 0; i < n; i++) print "100 t q" i ": set own" i " 1; add hot 1"'
+
+crowd "readers that are blocked, and hold nobody up" '
+  for (i = 0; i < n; i++) print "100 t r" i ": read rules; add hot 1"'
+
+crowd "chains of three, while the share creeps over its limit" '
+  for (i = 0; i < n / 2; i++) {
+    print "100 t a" i ": set k" i " 1; work " n
+    print "100 t b" i ": set j" i " 1; set k" i " 2"
+    print "100 t c" i ": work 2; read j" i
+    print "100 t d" i ": set x" i " 1; set y" i " 1; work " i + 5
+  }'
+
+crowd "the earliest holds another up, beside a queue" '
+  print "100 t gone: work 1"
+  print "100 t holder: set k 1; work " 2 * n
+  print "99 t earliest: set j 1; work 1; set k 2"
+  print "100 t behind: work 2; read j"
+  for (i = 0; i < n; i++) print "100 t q" i ": set own" i " 1; add hot 1"'
+
+crowd "one long transaction that waits at every step" '
+  printf "100 t long: work 1"
+  for (i = 0; i < n; i++) printf "; set k%d 1", i
+  print ""
+  for (i = 0; i < n; i++) print 100 + 3 * i " t s" i ": set k" i " 2; work 2"'
