@@ -1,5 +1,6 @@
 // Runs a script's transactions on the made-up clock, under strict two-phase locking. It uses no
 // files: the caller saves the commits that each tick reports.
+import sorted { SortedSet }
 import ./events { Change, Delay, Event, ShedCause }
 import ./forecast { Forecast }
 import ./line { Line }
@@ -74,6 +75,7 @@ pub type Engine {
   locks: Locks = Locks.new(),
   pub readonly forecast: Forecast = Forecast.new(),
   running: Map<Ticket, Attempt> = Map(),
+  running_in_order: SortedSet<Ticket> = SortedSet(),
   // For each one in line that was shed, the rival that it's letting finish.
   giving_way: Map<Ticket, Ticket> = Map(),
   turns: Heap<Turn> = Heap(),
@@ -245,6 +247,7 @@ fn Engine.admit(edit self, position: Size) -> Ticket {
   @report(ticket, :admitted(@locks.load))
   @giving_way.swap_remove(ticket)
   @running[ticket] = Attempt.new()
+  _ = @running_in_order.add(ticket)
   if @policy.avoids_collisions { @forecast.note_start(@arrivals[ticket].kind) }
   ticket
 }
@@ -335,14 +338,12 @@ fn Engine.commit(edit self, ticket: Ticket) {
 // arrivals first. Returns whether it shed any. The earliest arrival that's running is spared, so
 // that one transaction always gets through.
 fn Engine.shed_overload(edit self) -> Bool {
-  if not @is_over_limit() { return false }
   var has_shed = false
-  for ticket in reverse @locks.obstructors().sorted() {
-    if not @is_over_limit() { break }
-    if @locks.is_obstructing(ticket) and @running.any((other, _) => other < ticket) {
-      @shed(ticket, :overload)
-      has_shed = true
-    }
+  while @is_over_limit() {
+    ticket = @locks.latest_obstructor() else break
+    if @running_in_order.first() == ticket { break }
+    @shed(ticket, :overload)
+    has_shed = true
   }
 
   has_shed
@@ -371,6 +372,7 @@ fn Engine.shed(edit self, ticket: Ticket, cause: ShedCause) {
 // Drops the attempt with its draft, and passes its locks on.
 fn Engine.stop(edit self, ticket: Ticket) {
   @running.swap_remove(ticket)
+  _ = @running_in_order.remove(ticket)
   if @policy.avoids_collisions { @forecast.note_stop(@arrivals[ticket].kind) }
   for unblocked in @locks.release(ticket) {
     @report(unblocked, :unblocked)

@@ -1,5 +1,6 @@
 // The lock table. A transaction keeps each lock until it ends or is shed, and waits for at most
 // one.
+import sorted { SortedSet }
 import ./script { Ticket }
 
 pub type Mode = shared | exclusive
@@ -72,6 +73,8 @@ pub data Load { held: Int = 0, blocked: Int = 0 }
 pub type Locks {
   by_key: Map<Text, Lock> = Map(),
   contested: Set<Text> = Set(),  // the keys that have waiters
+  // Everyone who is obstructing is among these, so finding them takes no search of the whole table.
+  suspects: SortedSet<Ticket> = SortedSet(),
   owners: Map<Ticket, Owner> = Map(),
   pub readonly load: Load = Load {},
 }
@@ -136,8 +139,19 @@ pub fn Locks.acquire(edit self, ticket: Ticket, key: Str, mode: Mode) -> Bool {
     owner.note_wait(key, mode, edit @load)
   }
 
-  if not is_granted { @contested.add(key) }
+  if not is_granted { @note_contest(ticket, key) }
   is_granted
+}
+
+// A transaction only starts to obstruct when it blocks, or when a key that it holds gets its first
+// other waiter. That's the second in the queue, if the holder waits there itself.
+fn Locks.note_contest(edit self, waiter: Ticket, key: Str) {
+  @contested.add(key)
+  _ = @suspects.add(waiter)
+  if @by_key[key].waiters.size > 2 { return }
+  for holder in @by_key[key].holders {
+    if @is_blocked(holder) { _ = @suspects.add(holder) }
+  }
 }
 
 // Gives up all that the transaction holds or waits for, and returns those whom that unblocks.
@@ -226,15 +240,21 @@ pub fn Locks.is_blocked(self, ticket: Ticket) -> Bool {
 
 // Whether the transaction is blocked, and yet holds a lock that another is waiting for.
 pub fn Locks.is_obstructing(self, ticket: Ticket) -> Bool {
-  @is_blocked(ticket) and @owners[ticket].keys.any(key => {
-    @by_key[key].waiters.any(waiter => waiter.ticket != ticket)
-  })
+  if not @is_blocked(ticket) { return false }
+
+  // Such a key is in both sets, so it's enough to search the smaller.
+  held = @owners[ticket].keys
+  keys = if held.size <= @contested.size { held } else { @contested }
+  keys.any(key => held.has(key) and @by_key[key].waiters.any(waiter => waiter.ticket != ticket))
 }
 
-pub fn Locks.obstructors(self) -> List<Ticket> {
-  var holders = Set<Ticket>()
-  for key in @contested { holders.add_all(@by_key[key].holders) }
-  holders.keys().filter(holder => @is_obstructing(holder))
+// Returns the latest arrival that is obstructing, and forgets the later suspects.
+pub fn Locks.latest_obstructor(edit self) -> Ticket? {
+  loop {
+    suspect = copy try @suspects.last()
+    if @is_obstructing(suspect) { return suspect }
+    _ = @suspects.pop_last()
+  }
 }
 
 // Returns the holders and the earlier waiters that a blocked transaction's request conflicts with.

@@ -58,9 +58,9 @@ test "a deadlock is found through a waiter that's ahead in the queue" {
 test "only a blocked transaction that others wait for is obstructing" {
   var locks = Locks.new()
   for ticket, key in ["a", "b", "c"] { expect locks.acquire(ticket, key, :exclusive) }
-  expect not locks.acquire(1, "a", :shared) and locks.obstructors() == []
-  expect not locks.acquire(2, "b", :shared) and locks.obstructors() == [1]
-  expect locks.release(2) == [] and locks.obstructors() == []
+  expect not locks.acquire(1, "a", :shared) and locks.latest_obstructor() is none
+  expect not locks.acquire(2, "b", :shared) and locks.latest_obstructor() == 1
+  expect locks.release(2) == [] and locks.latest_obstructor() is none
 }
 
 type FewTickets = Int where 0 <= it < 5
@@ -69,7 +69,9 @@ type Action = acquire(FewTickets, FewKeys, Mode) | release(FewTickets)
 data Grant { ticket: Int, key: FewKeys, mode: Mode }
 
 // The model learns of grants only from what the calls return.
-test "grants never conflict, and the load matches a plain count" (actions: List<Action>) {
+test "grants never conflict, and the load and the obstructor match a plain count" (
+  actions: List<Action>,
+) {
   var locks = Locks.new(), granted = List<Grant>(), waiting = List<Grant>()
   for action in actions {
     match action {
@@ -101,6 +103,12 @@ test "grants never conflict, and the load matches a plain count" (actions: List<
     held = Set.of(granted.map(grant => (grant.ticket, grant.key)))
     blocked = held.count(lock => waiting.any(waiter => waiter.ticket == lock.0))
     expect locks.load == Load { held: held.size, blocked }
+
+    obstructors = waiting.map(waiter => waiter.ticket).filter(ticket => {
+      waiting.any(other => other.ticket != ticket and held.has((ticket, other.key)))
+    })
+
+    expect locks.latest_obstructor() == obstructors.max()
   }
 }
 
