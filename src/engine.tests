@@ -93,3 +93,20 @@ test "the earliest arrival that's running is never shed" {
   (trace, _) = play(text, Policy { limit: 25, avoids_collisions: true })
   expect trace.has("2 c blocked on y") and not trace.any(line => line.contains("shed"))
 }
+
+// Enough harmless work for the forecast to let in any crowd of these types.
+fn calm(kinds: [Str]) -> Text {
+  List.filled_by(600, number => "0 {kinds[number % kinds.size]} calm{number}: work 1\n").join("")
+}
+
+test "after a crowd has piled up, the next one is held back" {
+  var text = calm(["t"])
+  for time in [1000, 9000] {
+    for number in 0..300 { text.add("{time} t t{time}-{number}: work 1; add beds 1\n") }
+  }
+
+  (trace, _) = play(text, Policy { limit: 25, avoids_collisions: true })
+  admitted = trace.filter(line => line.contains("admitted"))
+  expect admitted.count(line => line.starts_with("1000 ")) == 300
+  expect admitted.count(line => line.starts_with("9000 ")) == 2
+}
