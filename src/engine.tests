@@ -1,3 +1,4 @@
+import random
 import ./policy { admit_everyone }
 import ./script
 
@@ -109,4 +110,46 @@ test "after a crowd has piled up, the next one is held back" {
   admitted = trace.filter(line => line.contains("admitted"))
   expect admitted.count(line => line.starts_with("1000 ")) == 300
   expect admitted.count(line => line.starts_with("9000 ")) == 2
+}
+
+type CrowdSize = Int where 150 <= it <= 400
+type KeyCount = Int where 1 <= it <= 6
+
+// Everyone in the crowd meets everyone else, and asks for its one lock in the same tick. So two
+// collide just if they name the same key, and one of them writes it.
+test "a crowd teaches how often its types really collided" (
+  seed: Int,
+  size: CrowdSize,
+  key_count: KeyCount,
+  readers_come_first: Bool,
+) {
+  var rng = random.new(seed), text = calm(["reader", "writer"]), crowd = List<(Text, Int)>()
+  for number in 0..size {
+    is_reader = if readers_come_first { number < size / 2 } else { number % 2 == 0 }
+    key = rng.below(key_count)
+    (kind, step) = if is_reader { ("reader", "read") } else { ("writer", "delete") }
+    text.add("1000 {kind} t{number}: work 1; {step} k{key}\n")
+    crowd.push((kind, key))
+  }
+
+  var engine = Engine.new(Policy { limit: 100, avoids_collisions: true }, script.parse(text), Map())
+  while engine.tick() is not none {}
+
+  lessons = engine.forecast.lessons()
+  expect lessons.map(lesson => "{lesson.first} {lesson.second}").sorted()
+    == ["reader writer", "writer writer"]
+
+  for lesson in lessons {
+    var meetings = 0, collisions = 0
+    for i, a in crowd {
+      for j, b in crowd {
+        if i == j or a.0 != lesson.first or b.0 != lesson.second { continue }
+        meetings += 1
+        if a.1 == b.1 { collisions += 1 }
+      }
+    }
+
+    // The assumed meetings can bring a rate of 1 down to 33/40, and a long queue is only sampled.
+    expect 0.75 <= lesson.rate * F64(meetings) / F64(collisions) <= 1.1
+  }
 }
