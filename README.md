@@ -16,13 +16,13 @@ Some of what the last one prints, with times in ticks:
 
                                    admission control  admit everyone
     committed                                   1479            1479
-    all ended by tick                           1028           15661
-    mean wait in line                          351.6             0.0
+    all ended by tick                           1037           15661
+    mean wait in line                          352.1             0.0
     mean wait for locks                          3.1          3145.4
-    mean time from arrival to end              362.1          3164.3
-      median                                     371              18
-      longest                                    729           15391
-    mean blocked share, %                       11.8            96.3
+    mean time from arrival to end              362.6          3164.3
+      median                                     364              18
+      longest                                    738           15391
+    mean blocked share, %                       12.1            96.3
     shed for deadlock                              4            5590
 
 Control ends the rush 15 times sooner. The median shows its price: quick work waits in line too.

@@ -13,7 +13,7 @@ import ./serial { after_events, after_steps, has_serial_writes }
 // Only this many at the front of the line are considered, so that a long line costs no more time.
 const lookahead = 64
 
-// A wait behind more holders or waiters than this teaches the forecast nothing more.
+// From a wait behind more holders or waiters than this, the forecast learns by a sample of them.
 const max_rivals = 16
 
 pub type ClockOverflow {}
@@ -306,8 +306,12 @@ fn Engine.perform(edit self, ticket: Ticket) fails Refusal {
 fn Engine.block(edit self, ticket: Ticket, key: Str) {
   @report(ticket, :blocked(key))
   if @policy.avoids_collisions {
-    for rival in @locks.rivals(ticket, max_rivals) {
-      @forecast.note_collision(@arrivals[ticket].kind, @arrivals[rival].kind)
+    for rival in @locks.sample_rivals(ticket, max_rivals) {
+      @forecast.note_collisions(
+        @arrivals[ticket].kind,
+        @arrivals[rival.ticket].kind,
+        rival.stands_for,
+      )
     }
   }
 
@@ -360,7 +364,7 @@ fn Engine.shed(edit self, ticket: Ticket, cause: ShedCause) {
   claim @line.waiting.has(ticket) and @line.overtaken == old @line.overtaken
 
   // If it came back at once, it would only meet the same rival again.
-  if @policy.avoids_collisions and @locks.rivals(ticket, max_rivals).first() is some(rival) {
+  if @policy.avoids_collisions and @locks.first_rival(ticket) is some(rival) {
     @giving_way[ticket] = rival
   }
 

@@ -8,12 +8,33 @@
 const assumed_meetings = 8
 
 // After this many collisions, a pair's counts are halved, so that its rate follows recent work.
-const memory = 64
+const memory = 64.0
 
-type History { meetings: Int = 0, collisions: Int = 0 }
+type History {
+  // These two count the meetings that are over.
+  meetings: F64 = 0.0,
+  collisions: F64 = 0.0,
+  // A crowd collides long before its meetings end. Until then its collisions are kept here, or they
+  // would be halved away first, and the crowd would seem harmless.
+  open_collisions: F64 = 0.0,
+}
 
-fn History.rate(self) -> F64 {
-  min(F64(@collisions + 1) / F64(@meetings + assumed_meetings), 1.0)
+// Counts some of the open meetings as over, along with their share of the open collisions.
+fn History.end_meetings(edit self, ended: Int, open_meetings: Int) {
+  share = @open_collisions * (F64(ended) / F64(open_meetings))
+  @open_collisions -= share
+  @collisions += share
+  @meetings += F64(ended)
+  while @collisions >= memory {
+    (@meetings, @collisions) = (@meetings / 2.0, @collisions / 2.0)
+  }
+}
+
+// Open meetings may yet lead to collisions, so they can only raise the rate.
+fn History.rate(self, open_meetings: Int) -> F64 {
+  past = (@collisions + 1.0) / (@meetings + F64(assumed_meetings))
+  present = @open_collisions / F64(open_meetings + assumed_meetings)
+  min(max(past, present), 1.0)
 }
 
 pub type Forecast {
@@ -37,22 +58,30 @@ pub fn Forecast.note_start(edit self, kind: Str) { @running.increment(kind) }
 
 // A meeting only counts once it's over, since until then it may still lead to a collision.
 pub fn Forecast.note_stop(edit self, kind: Str) {
+  for other, count in @running {
+    ended = if other == kind { count - 1 } else { count }
+    if ended == 0 { continue }
+    open_meetings = @open_meetings(kind, other)
+    history_of(edit @histories, kind, other).end_meetings(ended, open_meetings)
+  }
+
   @running[kind] -= 1
   if @running[kind] == 0 { @running.swap_remove(kind) }
-  for other, count in @running { history_of(edit @histories, kind, other).meetings += count }
 }
 
-pub fn Forecast.note_collision(edit self, waiter: Str, rival: Str) {
-  edit history = history_of(edit @histories, waiter, rival)
-  history.collisions += 1
-  if history.collisions == memory {
-    history = History { meetings: history.meetings / 2, collisions: memory / 2 }
-  }
+pub fn Forecast.note_collisions(edit self, waiter: Str, rival: Str, count: Size) {
+  history_of(edit @histories, waiter, rival).open_collisions += F64(count)
+}
+
+// How many pairs of these types are running.
+fn Forecast.open_meetings(self, a: Str, b: Str) -> Int {
+  count = @running.get(a) else 0
+  if a == b { count * (count - 1) / 2 } else { count * (@running.get(b) else 0) }
 }
 
 fn Forecast.rate(self, a: Str, b: Str) -> F64 {
   (first, second) = in_order(a, b)
-  (@histories.get(first)?.get(second) else History {}).rate()
+  (@histories.get(first)?.get(second) else History {}).rate(@open_meetings(a, b))
 }
 
 // Whether one more transaction of this type should expect more than one collision with those that
@@ -70,7 +99,9 @@ pub fn Forecast.lessons(self) -> List<Lesson> {
   var lessons = List<Lesson>()
   for first, others in @histories {
     for second, history in others {
-      if history.collisions > 0 { lessons.push(Lesson { first, second, rate: history.rate() }) }
+      if history.collisions > 0.0 {
+        lessons.push(Lesson { first, second, rate: @rate(first, second) })
+      }
     }
   }
 

@@ -13,7 +13,7 @@ fn Forecast.meet(edit self, a: Str, b: Str, times: Int, collide: Bool) {
   for _ in 0..times {
     @note_start(a)
     @note_start(b)
-    if collide { @note_collision(a, b) }
+    if collide { @note_collisions(a, b, 1) }
     @note_stop(a)
     @note_stop(b)
   }
@@ -42,4 +42,16 @@ test "the forecast follows a change in the work, in either direction" {
   expect room_for("t", known) == 2
   known.meet("t", "t", 1000, false)
   expect room_for("t", known) > 15
+}
+
+test "collisions hold a trusted type back before anyone in them has ended" {
+  var known = Forecast.new()
+  known.meet("t", "t", 10_000, false)
+  for ahead in 0..4 {
+    expect not known.is_risky("t")
+    known.note_start("t")
+    known.note_collisions("t", "t", ahead)
+  }
+
+  expect known.is_risky("t")
 }

@@ -1,5 +1,6 @@
 // The lock table. A transaction keeps each lock until it ends or is shed, and waits for at most
 // one.
+import random
 import sorted { SortedSet }
 import ./script { Ticket }
 
@@ -257,22 +258,55 @@ pub fn Locks.latest_obstructor(edit self) -> Ticket? {
   }
 }
 
-// Returns the holders and the earlier waiters that a blocked transaction's request conflicts with.
-// It only looks at the first `most` of each, so that a pileup doesn't make every wait slow.
-pub fn Locks.rivals(self, ticket: Ticket, most: Size) -> List<Ticket> {
+// A blocked transaction's rivals are the holders and the earlier waiters that its request conflicts
+// with. Returns the first of them.
+pub fn Locks.first_rival(self, ticket: Ticket) -> Ticket? {
+  (key, mode) = try @owners.get(ticket)?.awaited
+  lock = @by_key[key]
+
+  // A reader that could join the holders only waits because a writer is at the front.
+  if not conflicts(lock.mode, mode) { return lock.waiters[0].ticket }
+  lock.holders.key_at(if lock.holders.key_at(0) == ticket { 1 } else { 0 })
+}
+
+pub data Rival { ticket: Ticket, stands_for: Size }
+
+// Returns the rivals of a transaction that has just blocked. So that a pileup doesn't make every
+// wait slow, it looks at no more than `most` holders and `most` waiters, who stand for the rest.
+pub fn Locks.sample_rivals(self, ticket: Ticket, most: Size) -> List<Rival> {
   (key, mode) = @owners.get(ticket)?.awaited else return []
   lock = @by_key[key]
-  var rivals = Set<Ticket>()
+  var rivals = List<Rival>()
   if conflicts(lock.mode, mode) {
-    for position in 0..min(most, lock.holders.size) { rivals.add(lock.holders.key_at(position)) }
+    sample(lock.holders.size, most, ticket, (position, stands_for) => {
+      holder = lock.holders.key_at(position)
+      if holder != ticket { rivals.push(Rival { ticket: holder, stands_for }) }
+    })
   }
 
-  for position, waiter in lock.waiters {
-    if waiter.ticket == ticket or position == most { break }
-    if conflicts(waiter.mode, mode) { rivals.add(waiter.ticket) }
-  }
+  // A holder has joined the queue at the front, and anyone else at the back.
+  ahead = if lock.holders.has(ticket) { 0 } else { lock.waiters.size - 1 }
+  sample(ahead, most, ticket, (position, stands_for) => {
+    waiter = lock.waiters[position]
+    is_counted = conflicts(lock.mode, mode) and lock.holders.has(waiter.ticket)
+    if conflicts(waiter.mode, mode) and not is_counted {
+      rivals.push(Rival { ticket: waiter.ticket, stands_for })
+    }
+  })
 
-  rivals.keys().filter(rival => rival != ticket)
+  rivals
+}
+
+// Cuts 0..size into at most `most` parts, and passes on a position in each, with the part's size.
+// The positions are drawn, since even steps could keep in time with a pattern in the script.
+fn sample(size: Size, most: Size, seed: Int, visit: fn(Size, Size)) {
+  var rng = random.new(seed)
+  parts = min(size, most)
+  for index in 0..parts {
+    start = size * index / parts
+    length = size * (index + 1) / parts - start
+    visit(start + rng.below(length), length)
+  }
 }
 
 // Returns the transactions in a deadlock that this one is part of, if there is one.

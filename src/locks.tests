@@ -1,10 +1,16 @@
+fn Locks.all_rivals(self, ticket: Ticket) -> List<Ticket> {
+  @sample_rivals(ticket, 9).map(rival => rival.ticket)
+}
+
 test "readers share a lock, and a later one doesn't pass a waiting writer" {
   var locks = Locks.new()
   expect locks.acquire(0, "k", :shared) and locks.acquire(1, "k", :shared)
   expect not locks.acquire(2, "k", :exclusive)
+  expect locks.all_rivals(2) == [0, 1] and locks.all_rivals(0) == []
+  expect locks.sample_rivals(2, 1).map(rival => rival.stands_for) == [2]
   expect not locks.acquire(3, "k", :shared) and not locks.acquire(4, "k", :shared)
-  expect locks.rivals(2, 9) == [0, 1] and locks.rivals(4, 9) == [2] and locks.rivals(0, 9) == []
-  expect locks.rivals(2, 1) == [0]
+  expect locks.all_rivals(4) == [2]
+  expect locks.first_rival(2) == 0 and locks.first_rival(4) == 2 and locks.first_rival(0) is none
   expect locks.release(0) == []
   expect locks.release(1) == [2]
   expect locks.release(2) == [3, 4]
@@ -22,6 +28,15 @@ test "a reader that starts to write goes ahead of the waiters" {
   expect locks.acquire(0, "k", :shared) and locks.acquire(1, "k", :shared)
   expect not locks.acquire(2, "k", :exclusive) and not locks.acquire(0, "k", :exclusive)
   expect locks.release(1) == [0]
+}
+
+test "a reader that waits to write isn't its own rival, and counts once as another's" {
+  var locks = Locks.new()
+  expect locks.acquire(0, "k", :shared) and locks.acquire(1, "k", :shared)
+  expect not locks.acquire(0, "k", :exclusive)
+  expect locks.all_rivals(0) == [1] and locks.first_rival(0) == 1
+  expect not locks.acquire(2, "k", :exclusive) and locks.all_rivals(2) == [0, 1]
+  expect not locks.acquire(3, "k", :shared) and locks.all_rivals(3) == [0, 2]
 }
 
 test "a writer's lock stays exclusive when it reads" {
