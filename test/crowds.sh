@@ -49,3 +49,9 @@ crowd "one long transaction that waits at every step" '
   for (i = 0; i < n; i++) printf "; set k%d 1", i
   print ""
   for (i = 0; i < n; i++) print 100 + 3 * i " t s" i ": set k" i " 2; work 2"'
+
+crowd "a chain of waits with someone behind each link" '
+  for (i = 1; i <= n / 2; i++) {
+    print "100 t link" i ": set k" i " 1; work 2; set k" i - 1 " 2"
+    print "100 t behind" i ": work 1; read k" i
+  }'
