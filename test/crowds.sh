@@ -50,8 +50,12 @@ crowd "one long transaction that waits at every step" '
   print ""
   for (i = 0; i < n; i++) print 100 + 3 * i " t s" i ": set k" i " 2; work 2"'
 
-crowd "a chain of waits with someone behind each link" '
-  for (i = 1; i <= n / 2; i++) {
-    print "100 t link" i ": set k" i " 1; work 2; set k" i - 1 " 2"
-    print "100 t behind" i ": work 1; read k" i
-  }'
+# The search for deadlocks follows these chains. They grow at the back, at the front, or in pieces.
+for delay in "0" "n - i" "i * 7919 % n"; do
+  crowd "a chain with someone behind each link, where link i waits from $delay" '
+    print "100 t head: set k0 1; work " 2 * n
+    for (i = 1; i <= n / 2; i++) {
+      print "100 t link" i ": set k" i " 1; work " 2 + '"$delay"' "; set k" i - 1 " 2"
+      print "100 t behind" i ": work 1; read k" i
+    }'
+done
