@@ -319,7 +319,14 @@ pub fn Locks.find_deadlock(self, ticket: Ticket) -> List<Ticket>? {
   if @fellow_upgrader(ticket) is some(other) { return [other, ticket] }
 
   var reached_from = Map<Ticket, Ticket>(), pending: List<Ticket> = [ticket]
+  var budget = 16
   while pending.pop() is some(waiter) {
+    // A long chain ahead needn't be followed, if the one behind is short.
+    if reached_from.size > budget {
+      if @rules_out_deadlock(ticket, budget) { return none }
+      budget *= 2
+    }
+
     (key, _) = @owners.get(waiter)?.awaited else continue
     holders = @by_key[key].holders
     if waiter != ticket and holders.has(ticket) { return path_back(waiter, reached_from) }
@@ -331,6 +338,26 @@ pub fn Locks.find_deadlock(self, ticket: Ticket) -> List<Ticket>? {
   }
 
   none
+}
+
+// Follows those who wait for the transaction, and those who wait for them. Returns true if that
+// ends within `budget` steps, and never leads back to it.
+fn Locks.rules_out_deadlock(self, ticket: Ticket, budget: Int) -> Bool {
+  var reached = Set<Ticket>(), pending: List<Ticket> = [ticket], steps = 0
+  while pending.pop() is some(holder) {
+    for key in @owners[holder].keys {
+      waiters = @by_key[key].waiters
+      steps += 1 + waiters.size
+      if steps > budget { return false }
+      for waiter in waiters {
+        if waiter.ticket == holder { continue }
+        if waiter.ticket == ticket { return false }
+        if reached.add(waiter.ticket) { pending.push(waiter.ticket) }
+      }
+    }
+  }
+
+  true
 }
 
 // Finds another reader that waits, as this one does, to write the key that they share. Such waiters

@@ -56,6 +56,15 @@ test "a deadlock names those in the ring, and not those behind it" {
   expect locks.find_deadlock(3) is none
 }
 
+test "a long chain isn't a deadlock until it closes" {
+  var locks = Locks.new()
+  for ticket in 0..100 { expect locks.acquire(ticket, "k{ticket}", :exclusive) }
+  expect not locks.acquire(99, "k98", :shared)
+  for ticket in 1..99 { expect not locks.acquire(ticket, "k{ticket - 1}", :shared) }
+  expect locks.find_deadlock(98) is none
+  expect not locks.acquire(0, "k99", :shared) and locks.find_deadlock(0)?.size == 100
+}
+
 test "two readers that both start to write are deadlocked" {
   var locks = Locks.new()
   expect locks.acquire(0, "k", :shared) and locks.acquire(1, "k", :shared)
@@ -143,6 +152,8 @@ test "a deadlock is found exactly when somebody could never finish" (
     }
 
     expect (locks.find_deadlock(ticket) is not none) == rest.is_blocked(ticket)
+    expect locks.rules_out_deadlock(ticket, 99) != rest.is_blocked(ticket)
+    expect not (locks.rules_out_deadlock(ticket, 3) and rest.is_blocked(ticket))
     if rest.is_blocked(ticket) { _ = locks.release(ticket) }
   }
 }
