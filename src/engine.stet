@@ -157,8 +157,9 @@ pub fn Engine.load(self) -> Load { @locks.load }
 // Moves the clock to the next tick at which something happens, and returns what did. Returns none
 // once every transaction has ended.
 pub fn Engine.tick(edit self) -> List<Event>? fails ClockOverflow {
-  // There's no other way out of the line, and no other way to change a record.
+  // There's no other way out of the line, to start an attempt, or to change a record.
   claim never uses Line.admit except [Engine.admit]
+  claim never uses Attempt.new except [Engine.admit]
   claim never uses records.apply except [Engine.commit]
   claim never uses Draft.perform except [Engine.perform]
 
