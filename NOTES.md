@@ -9,6 +9,11 @@
 - **Does `show` count as reporting a commit?** Here only `run` reports one. During a run, or after
   one that was killed or had a disk error, `show` and `compare --from` can see one tick's commits
   that aren't synced yet. A power loss before the next `run` may then undo them, all together.
+  The alternative is for them to recover the log as `run` does, but they'd then need to write to the
+  database, and would be refused during a run.
+- **Should a log that was cut short be refused?** Here it can't be told from a crash, so a copy that
+  didn't finish opens without its later commits, however many. The alternative is to keep the
+  number of commits in another file.
 
 ## Rules that must always hold
 1. Nothing is admitted while the share of locks held by blocked transactions is over its limit.
@@ -33,6 +38,9 @@
   was blocked behind is running.
 - Each run learns from scratch, and takes an unknown pair of types to collide once in 8 meetings. So
   even harmless work starts nine at a time, and a type should be shared by many transactions.
+- The table of types that collide shows the forecast at the end of the run, and isn't a count. It
+  favors recent work and includes those 8 meetings, so a pair that always collides stays short
+  of 100.
 - When everyone is admitted, only deadlocks shed work, and it starts again in the same tick.
 - `add` and `require` take a missing record as 0. A record that isn't a whole number, or a sum that
   doesn't fit in 64 bits, rolls the transaction back. A rollback doesn't change the exit code.
@@ -40,6 +48,7 @@
   committed name other steps is refused before anything runs. One that rolled back is tried again.
 - A run that stops on an error keeps its commits so far. After a disk error, the commits that were
   being saved may or may not be there, and running the script again settles that.
-- Damage to the log's last write can't be told from a crash, so that write is dropped. Earlier
-  damage stops the command.
-- A second `run` on a database that's in use is refused.
+- Damage to the log's last write may look like a crash, and then that write is dropped. Damage that
+  has a later write after it stops the command.
+- A second `run` on a database that's in use is refused. `show` and `compare --from` only give up if
+  the run's checkpoints interrupt them 20 times in a row.

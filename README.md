@@ -87,10 +87,12 @@ that the engine is given. They don't say that anything ever commits.
 - Reported commits survive a kill, a power loss and a failing disk, and none is saved in part or
   twice. The faults are also aimed at a tick with several commits, and at checkpoints that are made
   to come early. Checkpoints at their real size, of 4 MiB, are only run without faults. A damaged
-  log and two runs at once are tested too.
+  log, two runs at once, and reading during a run and its checkpoint are tested too.
 - `--limit` and `--overtakes` reach the engine, in both `run` and `compare`.
-- Reading scripts, skipping what has committed, finding deadlocks, learning, choosing what to shed,
-  and the tables' numbers.
+- The choice of what to shed over the limit, and the rates that a crowd teaches, match what's worked
+  out from the script.
+- Reading scripts and putting them in order of arrival, skipping what has committed, finding
+  deadlocks, and the tables' numbers.
 
 ## What's checked at run time
 A run panics if work is left with nothing able to move, if a blocked transaction asks for another
@@ -100,4 +102,5 @@ lock, or if one that isn't blocked is shed.
 Records and the script are held in memory. A day of 100,000 students (300,000 transactions) took 13
 seconds and 570 MB to run, with a sync for each tick that has a commit. `compare` has to play out
 every restart of admitting everyone, and those can grow with the square of the rush: 8,000 students
-over 300 ticks took 4 seconds.
+over 300 ticks took 4 seconds. Pileups of up to 200,000 transactions, in the shapes of
+test/crowds.sh, take a second or two to compare.
