@@ -1,35 +1,40 @@
 # Notes
 
 ## Open questions about the spec
-- **Does the limit also hold back work that was shed?** The spec says "nothing new". Here nothing
-  at all is admitted over the limit, since a restart adds as much load as an arrival does.
-- **Does a shed transaction's count of overtakes start again?** Here it doesn't. The set number
-  covers all of its stays in line together.
-- **What are the limit and the set number?** The spec gives neither, so both are options.
-- **Does `show` count as reporting a commit?** Here only `run` reports one. During a run, or after
-  one that was killed or had a disk error, `show` and `compare --from` can see one tick's commits
-  that aren't synced yet. A power loss before the next `run` may then undo them, all together.
-  The alternative is for them to recover the log as `run` does, but they'd then need to write to the
-  database, and would be refused during a run.
-- **Should a log that was cut short be refused?** Here it can't be told from a crash, so a copy that
-  didn't finish opens without its later commits, however many. The alternative is to keep the
-  number of commits in another file.
+- **Does `--within` cover a line whose own deadline is past the clock's last tick?** Here it doesn't,
+  so that transaction has no deadline at all.
+- **When in its tick does work that was shed too late expire?** Here it joins the tick's other
+  expiries if it was shed before them. Otherwise it expires once all of the tick's shedding is over,
+  together with any others like it, just before the line is admitted.
 
 ## Rules that must always hold
 1. Nothing is admitted while the share of locks held by blocked transactions is over its limit.
-2. Nobody in line is overtaken more than the set number of times.
+   That includes work that was shed.
+2. Nobody is overtaken more than the set number of times, over all of its stays in line.
 3. Work that is shed leaves no writes behind, and keeps its original place in line.
 4. A commit that was reported survives a crash, and no transaction is ever saved in part or twice.
 5. Transactions don't see or spoil each other's unfinished work: the outcome is the same as if they
    had run one at a time, in the order that they ended.
 6. Every transaction ends. Nobody waits forever, in line or for a lock.
+7. Nothing commits after its deadline, and no transaction outlasts that tick.
+8. Expired work leaves no writes and no locks behind, and work without a deadline never expires.
+9. Admission control never starts work that can't finish in time.
 
 ## Other rules that a user would notice
 - To overtake is to be admitted while an earlier arrival waits in line. Transactions may commit in
   another order than they arrived, even with `--overtakes 0`.
 - A script's lines may be in any order. Arrivals at the same tick keep the script's order.
-- In a tick, arrivals join the line, running transactions take their steps, overload is shed, and
-  then the line is admitted, one at a time. Any number may run at once: only locks make them wait.
+- In a tick, arrivals join the line, running transactions take their steps, those that are due
+  expire, whoever that unblocks takes a step, overload is shed, and then the line is admitted, one
+  at a time. Any number may run at once: only locks make them wait.
+- Those that are due in a tick expire together, so none gets a lock that another frees. They're
+  printed in order of arrival, and then their locks are passed on in that order.
+- Even the earliest arrival expires. Expiring overtakes nobody, and whoever has expired holds nobody
+  back. One that expires on arrival isn't counted as postponed. One that's shed too late counts as
+  shed, and expires in line in that tick, before anyone is admitted.
+- The summary's other rows take an expired transaction to end when it expired, with its waits up to
+  then. A deadline on a line that's skipped is enough for the summary to have its `expired` row.
+- A step that would pass the clock's last tick is only an error for work that has no deadline.
 - A share exactly at the limit doesn't exceed it. With no locks held, it's never exceeded. A key that
   two transactions share counts as two locks. The mean share is weighted by how long each is held.
 - Waiters for a lock are served in order, except that a reader who starts to write goes first.
@@ -43,9 +48,11 @@
   of 100.
 - When everyone is admitted, only deadlocks shed work, and it starts again in the same tick.
 - `add` and `require` take a missing record as 0. A record that isn't a whole number, or a sum that
-  doesn't fit in 64 bits, rolls the transaction back. A rollback doesn't change the exit code.
+  doesn't fit in 64 bits, rolls the transaction back. Rollbacks and expiries don't change the exit
+  code.
 - A name is unique in a script, and can commit only once in a database. A script that gives a
-  committed name other steps is refused before anything runs. One that rolled back is tried again.
+  committed name other steps is refused before anything runs. Its deadline may differ. One that rolled
+  back or expired is tried again.
 - A run that stops on an error keeps its commits so far. After a disk error, the commits that were
   being saved may or may not be there, and running the script again settles that.
 - Damage to the log's last write may look like a crash, and then that write is dropped. Damage that
