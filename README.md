@@ -34,6 +34,13 @@ database, and 2 for one with the script or the options.
 
 After a crash, run the same script again. Transactions that have committed are skipped, by name.
 
+Two warnings:
+- **Only `run` reports a commit.** During a run, or after one that was killed or had a disk error,
+  `show` and `compare --from` can see one tick's commits that aren't synced yet. A power loss before
+  the next `run` may then undo them, all together.
+- **A log that was cut short opens without its later commits,** however many, and with no error. It
+  can't be told from a crash, so make sure that a copy of a database has finished.
+
 ## Scripts
 Each line is `TIME TYPE NAME: STEP; STEP; ...`, or a comment that begins with `#`.
 
