@@ -1,6 +1,7 @@
 // The script language. Each line is the arrival of one transaction, with its steps:
 //
 //     TIME TYPE NAME: STEP; STEP; ...
+//     TIME TYPE NAME within TICKS: STEP; STEP; ...
 
 // A time on the made-up clock, or a length of time.
 pub type Ticks = Int where it >= 0
@@ -29,12 +30,25 @@ pub spec fn Step.changes(self, key: Str) -> Bool {
 
 pub type WorkTicks = Int where it >= 1
 
+// How long a transaction has, from its arrival to its deadline.
+pub type Patience = Int where it >= 1
+
 // `kind` is the transaction's type, such as "housing".
-pub data Arrival { time: Ticks, kind: Text, name: Text, steps: List<Step> }
+pub data Arrival {
+  time: Ticks,
+  kind: Text,
+  name: Text,
+  steps: List<Step>,
+  patience: Patience? = none,
+}
+
+// The last tick in which the transaction may end. One that the clock can't reach counts as none.
+pub fn Arrival.deadline(self) -> Ticks? { try @time.checked_add(try @patience) }
 
 pub table Problem | message: Str {
   bad_heading     | "expected TIME TYPE NAME: STEP; STEP; ..."
   bad_time        | "a time is a whole number from 0 to 2^63 - 1"
+  bad_patience    | "within takes a whole number from 1 to 2^63 - 1"
   repeated_name   | "an earlier transaction has this name"
   bad_step        | "expected read KEY, set KEY VALUE, add KEY N, delete KEY, require KEY <= N, require KEY >= N or work TICKS"
   bad_number      | "expected a whole number that fits in 64 bits"
@@ -65,10 +79,20 @@ pub fn parse(text: Str) -> List<Arrival> {
 
 fn parse_arrival(line: Str) -> Arrival {
   (heading, some(body)) = line.cut(':') else fail Problem.bad_heading
-  [digits, kind, name] = heading.words().list() else fail Problem.bad_heading
+  words = heading.words().list()
+  [digits, kind, name, ..] = words else fail Problem.bad_heading
+  patience = parse_patience(words[3..])
   number = digits.to_int() else fail Problem.bad_time
   time = Ticks.of(number) else fail Problem.bad_time
-  Arrival { time, kind, name, steps: body.split(';').map(step => parse_step(step)) }
+  Arrival { time, kind, name, steps: body.split(';').map(step => parse_step(step)), patience }
+}
+
+// Reads the words of a heading that follow the name.
+fn parse_patience(words: [Str]) -> Patience? {
+  if words.is_empty() { return none }
+  ["within", digits] = words else fail Problem.bad_heading
+  number = digits.to_int() else fail Problem.bad_patience
+  Patience.of(number) else fail Problem.bad_patience
 }
 
 fn parse_step(text: Str) -> Step {
@@ -100,6 +124,9 @@ pub fn Step.spelling(self) -> Text {
 }
 
 // The arrival as a line of a script.
-pub fn Arrival.line(self) -> Text { "{@time} {@kind} {@name}: {@spelled_steps()}" }
+pub fn Arrival.line(self) -> Text {
+  clause = if @patience is some(ticks) { " within {ticks}" } else { "" }
+  "{@time} {@kind} {@name}{clause}: {@spelled_steps()}"
+}
 
 pub fn Arrival.spelled_steps(self) -> Text { @steps.map(step => step.spelling()).join("; ") }

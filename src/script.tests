@@ -25,6 +25,20 @@ test "arrivals are sorted by time, and ties keep their order" {
   expect arrivals.map(arrival => arrival.name) == ["b", "c", "a"]
 }
 
+test "a deadline reads back, and `within` can still be a type or a name" {
+  line = each("3 t a within 5: work 1", "0 within within: work 1", "0 t within within 1: work 1")
+  expect parse(line)[0].line() == line
+}
+
+fn deadline_of(heading: Str) -> Int? { try parse("{heading}: work 1")[0].deadline() }
+
+test deadline_of {
+  "3 t a"                            => none
+  "3 t a within 5"                   => 8
+  "0 t a within 9223372036854775807" => 9223372036854775807
+  "1 t a within 9223372036854775807" => none
+}
+
 fn problem_in(text: Str) -> (Int, Problem)? {
   _ = parse(text) catch e { return (e.line_number, e.problem) }
   none
@@ -42,4 +56,14 @@ test problem_in {
   "0 t a: require k < 3"            => (1, :bad_step)
   "0 t a: add k 1.5"                => (1, :bad_number)
   "0 t a: work 0"                   => (1, :bad_work)
+}
+
+test "`within` takes just one number, which has to be in range" {
+  for number in ["0", "-1", "1.5", "soon", "9223372036854775808"] {
+    expect problem_in("\n0 t a within {number}: work 1") == (2, :bad_patience)
+  }
+
+  for heading in ["0 t a within", "0 t within 5", "0 t a until 5", "0 t a within 5 within 6"] {
+    expect problem_in("{heading}: work 1") == (1, :bad_heading)
+  }
 }

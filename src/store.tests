@@ -24,6 +24,7 @@ test "a committed name can't be used for other steps" {
   var contents = Contents.empty()
   contents.apply(batch_for(script.parse("0 t a: set x 1")[0], "x", "1"))
   expect contents.uncommitted(script.parse("9 u a:  set  x 1")) == []
+  expect contents.uncommitted(script.parse("0 t a within 3: set x 1")) == []
   expect contents.uncommitted(script.parse("0 t a: set x 2")) fails NameTaken { name: "a" }
 }
 
