@@ -161,12 +161,25 @@ pub fn Locks.release(edit self, ticket: Ticket) -> List<Ticket> {
   claim every other: Ticket { other == ticket or @keeps_locks_of(other, old self) }
 
   var unblocked = List<Ticket>()
-  @leave_queue(ticket, edit unblocked)
+  if @leave_queue(ticket) is some(awaited) { @pass_on(awaited, edit unblocked) }
 
   owner = @owners.swap_remove(ticket) else return unblocked
   @load.held -= owner.keys.size
   remove_holder(edit @by_key, ticket, owner.keys)
   for key in owner.keys { @pass_on(key, edit unblocked) }
+  unblocked
+}
+
+// Releases each in turn, but only once they've all stopped waiting, so none gets another's lock.
+pub fn Locks.release_together(edit self, tickets: [Ticket]) -> List<Ticket> {
+  var awaited = List<Text?>(), unblocked = List<Ticket>()
+  for ticket in tickets { awaited.push(@leave_queue(ticket)) }
+  for index, ticket in tickets {
+    // The lock is gone already if those before this one were the last to want it.
+    if awaited[index] is some(key) and @by_key.has(key) { @pass_on(key, edit unblocked) }
+    unblocked.append(@release(ticket))
+  }
+
   unblocked
 }
 
@@ -198,15 +211,16 @@ fn remove_holder(edit by_key: Map<Text, Lock>, holder: Ticket, keys: Set<Text>) 
   }
 }
 
-fn Locks.leave_queue(edit self, ticket: Ticket, edit unblocked: List<Ticket>) {
+// Returns the key that it was waiting for, which the caller has to pass on.
+fn Locks.leave_queue(edit self, ticket: Ticket) -> Text? {
   claim not @is_blocked(ticket)
   claim every holder: Ticket { @keeps_locks_of(holder, old self) }
 
-  edit owner = @owners.get(ticket) else return
-  (key, _) = owner.awaited.take() else return
+  edit owner = @owners.get(ticket) else return none
+  (key, _) = try owner.awaited.take()
   @load.blocked -= owner.keys.size
   @by_key[key].waiters.retain(waiter => waiter.ticket != ticket)
-  @pass_on(key, edit unblocked)
+  key
 }
 
 fn Locks.pass_on(edit self, key: Str, edit unblocked: List<Ticket>) {

@@ -23,6 +23,15 @@ test "a waiter that leaves lets in those behind it" {
   expect locks.release(1) == [2]
 }
 
+test "of those released together, none gets a lock that another frees" {
+  var locks = Locks.new()
+  expect locks.acquire(0, "k", :exclusive)
+  expect not locks.acquire(1, "k", :shared) and not locks.acquire(2, "k", :shared)
+  expect not locks.acquire(3, "k", :exclusive) and not locks.acquire(4, "k", :shared)
+  expect locks.release_together([0, 1, 3]) == [2, 4]
+  expect locks.load == Load { held: 2, blocked: 0 }
+}
+
 test "a reader that starts to write goes ahead of the waiters" {
   var locks = Locks.new()
   expect locks.acquire(0, "k", :shared) and locks.acquire(1, "k", :shared)
@@ -89,8 +98,13 @@ test "only a blocked transaction that others wait for is obstructing" {
 
 type FewTickets = Int where 0 <= it < 5
 type FewKeys = a | b | c
-type Action = acquire(FewTickets, FewKeys, Mode) | release(FewTickets)
-data Grant { ticket: Int, key: FewKeys, mode: Mode }
+
+type Action =
+  | acquire(FewTickets, FewKeys, Mode)
+  | release(FewTickets)
+  | release_together(FewTickets, FewTickets)
+
+data Grant { ticket: Ticket, key: FewKeys, mode: Mode }
 
 // The model learns of grants only from what the calls return.
 test "grants never conflict, and the load and the obstructor match a plain count" (
@@ -98,6 +112,7 @@ test "grants never conflict, and the load and the obstructor match a plain count
 ) {
   var locks = Locks.new(), granted = List<Grant>(), waiting = List<Grant>()
   for action in actions {
+    var released = List<Ticket>(), unblocked = List<Ticket>()
     match action {
       :acquire(ticket, key, mode) => {
         if waiting.any(other => other.ticket == ticket) { continue }
@@ -109,12 +124,19 @@ test "grants never conflict, and the load and the obstructor match a plain count
         }
       }
       :release(ticket) => {
+        released = [ticket]
         unblocked = locks.release(ticket)
-        granted.retain(grant => grant.ticket != ticket)
-        granted.extend(waiting.filter(grant => unblocked.any(other => other == grant.ticket)))
-        waiting.retain(grant => grant.ticket != ticket and not granted.has(grant))
+      }
+      :release_together(first, second) => {
+        released = [first, second]
+        unblocked = locks.release_together(released)
       }
     }
+
+    expect not unblocked.any(ticket => released.has(ticket))
+    granted.retain(grant => not released.has(grant.ticket))
+    granted.extend(waiting.filter(grant => unblocked.has(grant.ticket)))
+    waiting.retain(grant => not released.has(grant.ticket) and not granted.has(grant))
 
     for writer in granted.filter(grant => grant.mode is :exclusive) {
       expect granted.all(other => other.key != writer.key or other.ticket == writer.ticket)
