@@ -1,5 +1,6 @@
 // The line of transactions that wait to be admitted, in the order that they arrived.
 import ./script { Ticket }
+import ./search { count_ahead }
 
 // To overtake someone is to be admitted while they wait, though they arrived first.
 pub type Line {
@@ -90,6 +91,20 @@ pub fn Line.admit(edit self, position: Size) -> Ticket {
     @overtaken[@waiting[ahead]] += 1
   }
 
+  @waiting.remove(position)
+}
+
+// Takes a transaction that has expired out of the line.
+pub fn Line.leave(edit self, ticket: Ticket) {
+  // Nobody else comes or goes, and nobody is overtaken.
+  claim every other: Ticket {
+    @waiting.has(other) == (other != ticket and (old @waiting).has(other))
+  }
+
+  claim @overtaken == old @overtaken
+
+  position = count_ahead(@waiting, other => other < ticket)
+  if @waiting.get(position) != ticket { panic("only a transaction in line leaves it") }
   @waiting.remove(position)
 }
 

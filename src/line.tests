@@ -35,3 +35,11 @@ test "the choice looks no further than it's told to" {
   expect line.choose(3, ticket => ticket == 3) is none
   expect line.choose(4, ticket => ticket == 3) == 3
 }
+
+test "a transaction that leaves overtakes nobody, and holds nobody back" {
+  var line = line_of(5, 1)
+  line.leave(2)
+  expect line.admit_any_but(0) == 1 and line.admit_any_but(0) is none
+  line.leave(0)
+  expect line.admit_any_but(0) == 3
+}
