@@ -72,6 +72,10 @@ fn Observer.follow(edit self, event: Event, steps: [Step]) {
     :shed(_) | :committed(_, _) | :rolled_back(_, _) => {
       expect @running.swap_remove(event.ticket) is not none
     }
+    :expired(stage) => match @running.swap_remove(event.ticket) {
+      some(progress) => expect stage == if progress.is_blocked { :blocked } else { :running }
+      none => expect stage is :in_line
+    }
   }
 }
 

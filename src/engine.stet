@@ -9,6 +9,7 @@ import ./policy { Policy }
 import ./records { Draft, Records, Refusal }
 import ./script { Arrival, Step, Ticket, Ticks }
 import ./serial { after_events, after_steps, has_serial_writes }
+import ./timers { Timers }
 
 // Only this many at the front of the line are considered, so that a long line costs no more time.
 const lookahead = 64
@@ -79,6 +80,7 @@ pub type Engine {
   // For each one in line that was shed, the rival that it's letting finish.
   giving_way: Map<Ticket, Ticket> = Map(),
   turns: Heap<Turn> = Heap(),
+  timers: Timers = Timers.new(),
   events: List<Event> = [],
   // The records as they were before `events`, which is as far as the caller has been told.
   pub readonly reported: ProofOnly<Records>,
@@ -178,7 +180,9 @@ pub fn Engine.tick(edit self) -> List<Event>? fails ClockOverflow {
 
   @now = time
   first_new = @line.overtaken.size
-  while @next_arrival_time() == time { @report(@line.join(), :arrived) }
+  while @next_arrival_time() == time { @arrive() }
+  @take_turns()
+  @expire_due()
   @take_turns()
   while @shed_overload() { @take_turns() }
   @admit_waiting()
@@ -190,9 +194,17 @@ pub fn Engine.tick(edit self) -> List<Event>? fails ClockOverflow {
 fn Engine.next_arrival_time(self) -> Ticks? { @arrivals.get(@line.overtaken.size)?.time }
 
 fn Engine.next_time(self) -> Ticks? {
-  turn = @turns.peek() else return @next_arrival_time()
-  arrival = @next_arrival_time() else return turn.0
-  min(turn.0, arrival)
+  sooner(sooner(@turns.peek()?.0, @next_arrival_time()), @timers.next_time())
+}
+
+fn sooner(a: Ticks?, b: Ticks?) -> Ticks? {
+  if a is some(first) and b is some(second) { min(first, second) } else { a else b }
+}
+
+fn Engine.arrive(edit self) {
+  ticket = @line.join()
+  @timers.set(ticket, @arrivals[ticket].deadline())
+  @report(ticket, :arrived)
 }
 
 fn Engine.report(edit self, ticket: Ticket, take change: Change) {
@@ -291,6 +303,8 @@ fn Engine.take_step(edit self, ticket: Ticket) {
     return @stop(ticket)
   }
 
+  // If it will expire during this step, it gets no further turn, so it has none to cancel.
+  if @arrivals[ticket].deadline() is some(deadline) and duration(step) > deadline - @now { return }
   done_at = @now.checked_add(duration(step)) else fail ClockOverflow {}
   @turns.push((done_at, ticket), is_earlier)
 }
@@ -372,15 +386,44 @@ fn Engine.shed(edit self, ticket: Ticket, cause: ShedCause) {
   @report(ticket, :shed(cause))
   @stop(ticket)
   @line.rejoin(ticket)
+  @timers.set(ticket, @arrivals[ticket].deadline())
+}
+
+// Those that are due all end before any of their locks is passed on.
+fn Engine.expire_due(edit self) {
+  due = @timers.due(@now)
+  for ticket in due { @expire(ticket) }
+  @wake(@locks.release_together(due))
+}
+
+fn Engine.expire(edit self, ticket: Ticket) {
+  if @running.has(ticket) {
+    @report(ticket, :expired(if @locks.is_blocked(ticket) { :blocked } else { :running }))
+    @drop_attempt(ticket)
+  } else {
+    @report(ticket, :expired(:in_line))
+    @line.leave(ticket)
+    @timers.set(ticket, none)
+    @giving_way.swap_remove(ticket)
+  }
 }
 
 // Drops the attempt with its draft, and passes its locks on.
 fn Engine.stop(edit self, ticket: Ticket) {
+  @drop_attempt(ticket)
+  @wake(@locks.release(ticket))
+}
+
+fn Engine.drop_attempt(edit self, ticket: Ticket) {
   @running.swap_remove(ticket)
+  @timers.set(ticket, none)
   _ = @running_in_order.remove(ticket)
   if @policy.avoids_collisions { @forecast.note_stop(@arrivals[ticket].kind) }
-  for unblocked in @locks.release(ticket) {
-    @report(unblocked, :unblocked)
-    @turns.push((@now, unblocked), is_earlier)
+}
+
+fn Engine.wake(edit self, unblocked: [Ticket]) {
+  for ticket in unblocked {
+    @report(ticket, :unblocked)
+    @turns.push((@now, ticket), is_earlier)
   }
 }

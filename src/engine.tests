@@ -153,3 +153,47 @@ test "a crowd teaches how often its types really collided" (
     expect 0.75 <= lesson.rate * F64(meetings) / F64(collisions) <= 1.1
   }
 }
+
+// The trace's lines for one tick, without their time.
+fn at_tick(time: Int, text: Str, rules: Policy = admit_everyone) -> List<Text> {
+  play(text, rules).0.filter_map(line => "{try line.strip_prefix("{time} ")}")
+}
+
+fn ending_of(text: Str) -> Text? { try play(text).0.last() }
+
+test ending_of {
+  "2 t a within 3: set k 1; work 2"          => "5 a committed"
+  "2 t a within 3: work 3; require k >= 1"   => "5 a rolled back (require k >= 1: the requirement isn't met)"
+  "2 t a within 3: work 3; set k 1"          => "5 a expired (running)"
+  "2 t a within 3: work 9223372036854775807" => "5 a expired (running)"
+  "9223372036854775806 t a within 1: work 2" => "9223372036854775807 a expired (running)"
+}
+
+test "a deadline past the clock's last tick doesn't stop the clock from running out" {
+  expect play("9223372036854775806 t a within 2: work 2") fails ClockOverflow {}
+}
+
+test "those that are due expire together, and whoever they unblock steps in that tick" {
+  text = """
+    0 t a within 5: set k 1; work 9
+    1 t b within 4: require k >= 1
+    2 t c: require k >= 1
+    """
+
+  expect at_tick(5, text) == [
+    "a expired (running)",
+    "b expired (blocked)",
+    "c unblocked",
+    "c rolled back (require k >= 1: the requirement isn't met)",
+  ]
+}
+
+test "an expiry can end an overload before anything is shed" {
+  expect at_tick(2, chain.replace("t a:", "t a within 2:"), Policy { limit: 25 })
+    == ["c blocked on y", "a expired (running)", "b unblocked"]
+}
+
+test "work expires in line in a tick when nothing else happens" {
+  text = half_blocked.replace("u c:", "u c within 2:")
+  expect at_tick(5, text, Policy { limit: 49 }) == ["c expired (in line)"]
+}

@@ -14,6 +14,7 @@ pub type Change =
   | shed(cause: ShedCause)
   | committed(writes: List<Entry>, reads: List<Entry>)
   | rolled_back(step: Step, refusal: Refusal)
+  | expired(stage: Stage)
 
 pub table Delay    | message: Str {
   over_limit       | "the blocked share is over its limit"
@@ -22,6 +23,12 @@ pub table Delay    | message: Str {
 }
 
 pub type ShedCause = deadlock | overload
+
+pub table Stage | label: Str {
+  in_line       | "in line"
+  blocked       | "blocked"
+  running       | "running"
+}
 
 // The event as a line of the trace.
 pub fn Event.describe(self, arrivals: [Arrival]) -> Text {
@@ -35,6 +42,7 @@ pub fn Event.describe(self, arrivals: [Arrival]) -> Text {
     :committed(_, reads) if reads.is_empty() => "committed"
     :committed(_, reads) => "committed (read {reads.map(describe_read).join("; ")})"
     :rolled_back(step, refusal) => "rolled back ({step.spelling()}: {refusal.message})"
+    :expired(stage) => "expired ({stage.label})"
   }
 
   "{@time} {arrivals[@ticket].name} {description}"

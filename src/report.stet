@@ -36,10 +36,11 @@ pub fn collisions(lessons: [Lesson]) -> Text {
 // The label and the value of each row, for a run that has ended.
 fn measures(run: Tally) -> List<(Text, Text)> {
   committed = run.committed_by(run.now)
+  expired = run.visits.count(visit => visit.is_expired)
   times = run.visits.map(visit => visit.total_time()).sorted()
   [
     ("committed", "{committed}"),
-    ("rolled back", "{run.visits.size - committed}"),
+    ("rolled back", "{run.visits.size - committed - expired}"),
     ("all ended by tick", "{run.now}"),
     ("mean wait in line", mean(run.visits, visit => visit.line_wait)),
     ("mean wait for locks", mean(run.visits, visit => visit.lock_wait)),

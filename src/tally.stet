@@ -13,6 +13,7 @@ pub type Visit {
   pub readonly line_wait: Int = 0,
   pub readonly lock_wait: Int = 0,
   pub readonly is_committed: Bool = false,
+  pub readonly is_expired: Bool = false,
 }
 
 pub fn Visit.total_time(self) -> Int { @since - @arrived_at }
@@ -70,6 +71,10 @@ fn Tally.add_event(edit self, event: Event) {
     :committed(_, _) => {
       visit.switch_to(:working, event.time)
       visit.is_committed = true
+    }
+    :expired(_) => {
+      visit.switch_to(:working, event.time)
+      visit.is_expired = true
     }
   }
 }
