@@ -203,7 +203,7 @@ fn sooner(a: Ticks?, b: Ticks?) -> Ticks? {
 
 fn Engine.arrive(edit self) {
   ticket = @line.join()
-  @timers.set(ticket, @arrivals[ticket].deadline())
+  @timers.set(ticket, @policy.expiry_in_line(@arrivals[ticket]))
   @report(ticket, :arrived)
 }
 
@@ -239,7 +239,9 @@ fn Engine.report_postponed(edit self, first_new: Ticket) {
 
 // Each one takes its first step at once, so that the next decision sees its lock.
 fn Engine.admit_waiting(edit self) {
-  while not @is_over_limit() {
+  loop {
+    @expire_due()  // By now, that's only work that was shed too late to finish.
+    if @is_over_limit() { break }
     position = @line.choose(lookahead, ticket => @is_welcome(ticket)) else break
     ticket = @admit(position)
     @take_step(ticket)
@@ -259,6 +261,7 @@ fn Engine.admit(edit self, position: Size) -> Ticket {
   ticket = @line.admit(position)
   @report(ticket, :admitted(@locks.load))
   @giving_way.swap_remove(ticket)
+  @timers.set(ticket, @arrivals[ticket].deadline())
   @running[ticket] = Attempt.new()
   _ = @running_in_order.add(ticket)
   if @policy.avoids_collisions { @forecast.note_start(@arrivals[ticket].kind) }
@@ -283,10 +286,6 @@ fn lock_for(step: Step) -> (Str, Mode)? {
   }
 }
 
-fn duration(step: Step) -> Ticks {
-  if step is :work(ticks) { ticks } else { 1 }
-}
-
 // A step that blocks is tried again when its lock has been granted.
 fn Engine.take_step(edit self, ticket: Ticket) {
   // The records stay as they are until a transaction has done all of its steps.
@@ -304,8 +303,8 @@ fn Engine.take_step(edit self, ticket: Ticket) {
   }
 
   // If it will expire during this step, it gets no further turn, so it has none to cancel.
-  if @arrivals[ticket].deadline() is some(deadline) and duration(step) > deadline - @now { return }
-  done_at = @now.checked_add(duration(step)) else fail ClockOverflow {}
+  if @arrivals[ticket].deadline() is some(deadline) and step.duration() > deadline - @now { return }
+  done_at = @now.checked_add(step.duration()) else fail ClockOverflow {}
   @turns.push((done_at, ticket), is_earlier)
 }
 
@@ -386,7 +385,7 @@ fn Engine.shed(edit self, ticket: Ticket, cause: ShedCause) {
   @report(ticket, :shed(cause))
   @stop(ticket)
   @line.rejoin(ticket)
-  @timers.set(ticket, @arrivals[ticket].deadline())
+  @timers.set(ticket, @policy.expiry_in_line(@arrivals[ticket]))
 }
 
 // Those that are due all end before any of their locks is passed on.

@@ -197,3 +197,30 @@ test "work expires in line in a tick when nothing else happens" {
   text = half_blocked.replace("u c:", "u c within 2:")
   expect at_tick(5, text, Policy { limit: 49 }) == ["c expired (in line)"]
 }
+
+const control = Policy { limit: 25, avoids_collisions: true, gives_up_early: true }
+
+test "only admission control gives up on work that can't finish in time" {
+  steps = each("read k; work 3", "work 9223372036854775807; work 9223372036854775807; work 3")
+  text = "2 t a within 3: {steps}"
+  expect play(text, control).0 == ["2 a arrived (t)", "2 a expired (in line)"]
+  expect ending_of(text) == "5 a expired (running)"
+}
+
+// There's room for c from tick 9, and it takes one tick.
+test "work is admitted up to the last tick from which it can finish" {
+  expect at_tick(10, half_blocked.replace("u c:", "u c within 7:"), control).has("c committed")
+  expect at_tick(9, half_blocked.replace("u c:", "u c within 6:"), control)
+    == ["a committed", "b unblocked", "c expired (in line)"]
+}
+
+test "work that's shed too late expires before anyone else is admitted" {
+  expect at_tick(2, chain.replace("t b:", "t b within 3:") + "\n2 u d: work 1", control) == [
+    "d arrived (u)",
+    "c blocked on y",
+    "b shed (overload)",
+    "c unblocked",
+    "b expired (in line)",
+    "d admitted (0 of 2 locks blocked)",
+  ]
+}

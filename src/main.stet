@@ -59,7 +59,7 @@ Rush is cli.Cli {}
 Show is cli.Cli { prefix as "--prefix TEXT" }
 
 fn Control.policy(self) -> Policy {
-  Policy { limit: @limit, max_overtakes: @overtakes, avoids_collisions: true }
+  Policy { limit: @limit, max_overtakes: @overtakes, avoids_collisions: true, gives_up_early: true }
 }
 
 data UnreadableScript { message: Text }

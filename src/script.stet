@@ -30,6 +30,10 @@ pub spec fn Step.changes(self, key: Str) -> Bool {
 
 pub type WorkTicks = Int where it >= 1
 
+pub fn Step.duration(self) -> WorkTicks {
+  if self is :work(ticks) { ticks } else { 1 }
+}
+
 // How long a transaction has, from its arrival to its deadline.
 pub type Patience = Int where it >= 1
 
@@ -44,6 +48,9 @@ pub data Arrival {
 
 // The last tick in which the transaction may end. One that the clock can't reach counts as none.
 pub fn Arrival.deadline(self) -> Ticks? { try @time.checked_add(try @patience) }
+
+// How many ticks the transaction takes if it never blocks.
+pub fn Arrival.length(self) -> i128 { @steps.sum(step => i128(step.duration())) }
 
 pub table Problem | message: Str {
   bad_heading     | "expected TIME TYPE NAME: STEP; STEP; ..."
