@@ -11,7 +11,7 @@ import ./policy { Percent, Policy, admit_everyone }
 import ./records { Records }
 import ./report
 import ./rush
-import ./script { Arrival, InvalidLine }
+import ./script { Arrival, InvalidLine, Patience }
 import ./serial { after_commits, after_events, after_writes, has_serial_writes }
 import ./store { Batch, Contents, NameTaken, Store }
 import ./tally { Tally }
@@ -39,6 +39,7 @@ data Compare {
 data Control {
   limit: Percent = 25,  // admit nothing while blocked transactions hold over N% of the locks
   overtakes: u32 = 20,  // how many times a transaction in line may be overtaken
+  within: Patience?,    // a deadline N ticks after arrival, for those that have none of their own
 }
 
 data Show {
@@ -60,6 +61,15 @@ Show is cli.Cli { prefix as "--prefix TEXT" }
 
 fn Control.policy(self) -> Policy {
   Policy { limit: @limit, max_overtakes: @overtakes, avoids_collisions: true, gives_up_early: true }
+}
+
+fn Control.with_deadlines(self, take arrivals: List<Arrival>) -> List<Arrival> {
+  for edit arrival in arrivals { arrival.patience = arrival.patience else @within }
+  arrivals
+}
+
+fn Control.has_deadlines(self, scripted: [Arrival]) -> Bool {
+  @within is not none or scripted.any(arrival => arrival.patience is not none)
 }
 
 data UnreadableScript { message: Text }
@@ -88,7 +98,7 @@ fn run(folder: Path, scripted: [Arrival], options: Run) {
   claim never uses Event.describe except [publish]
 
   var database = store.open(folder)
-  arrivals = skip_committed(scripted, database.contents)
+  arrivals = options.control.with_deadlines(skip_committed(scripted, database.contents))
   var machine = Engine.new(options.control.policy(), arrivals, database.contents.records)
   var totals = Tally.new()
   while machine.tick() is some(happened) {
@@ -97,11 +107,11 @@ fn run(folder: Path, scripted: [Arrival], options: Run) {
       database.contents.records.get(key) == machine.reported.get(key)
     }
 
-    totals.add(machine.now, happened, machine.load())
+    totals.add(machine.now, happened, machine.load(), arrivals)
     publish(edit database, happened, arrivals, options.trace)
   }
 
-  print_tables(report.summary(totals), machine.forecast)
+  print_tables(report.summary(totals, options.control.has_deadlines(scripted)), machine.forecast)
 }
 
 // Saves one tick's commits, and then prints its events if they're wanted.
@@ -179,10 +189,11 @@ fn commits_in(happened: [Event], arrivals: [Arrival]) -> Batch {
 
 fn compare(scripted: [Arrival], options: Compare) {
   saved = if options.from is some(folder) { store.read(folder.path()) } else { Contents.empty() }
-  arrivals = skip_committed(scripted, saved)
+  arrivals = options.control.with_deadlines(skip_committed(scripted, saved))
   (controlled, learned) = rehearse(options.control.policy(), arrivals, saved.records)
   (everyone, _) = rehearse(admit_everyone, arrivals, saved.records)
-  print_tables(report.comparison(controlled, everyone), learned)
+  has_deadlines = options.control.has_deadlines(scripted)
+  print_tables(report.comparison(controlled, everyone, has_deadlines), learned)
 }
 
 fn print_tables(measures: Str, learned: Forecast) {
@@ -192,7 +203,10 @@ fn print_tables(measures: Str, learned: Forecast) {
 // Runs a script in memory.
 fn rehearse(rules: Policy, arrivals: [Arrival], start: Records) -> (Tally, Forecast) {
   var machine = Engine.new(rules, arrivals, start), totals = Tally.new()
-  while machine.tick() is some(happened) { totals.add(machine.now, happened, machine.load()) }
+  while machine.tick() is some(happened) {
+    totals.add(machine.now, happened, machine.load(), arrivals)
+  }
+
   (totals, machine.forecast)
 }
 

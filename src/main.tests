@@ -359,3 +359,65 @@ test "a database that has lost a file isn't just said not to exist" with scenari
     }
   })
 }
+
+// The rows from "committed" to just before "all ended by tick", with single spaces.
+fn endings(output: Str) -> List<Text> {
+  rows = output.cut_text("all ended").0.lines().map(line => line.words().list().join(" "))
+  rows[(rows.find_where(line => line.starts_with("committed")) else panic("no summary"))..]
+}
+
+test "--within covers just the lines that have no `within` of their own" with scenarios {
+  input = """
+    1 shorter a within 2: work 3
+    1 longer b within 9: work 9
+    1 endless c within 9223372036854775807: work 9
+    1 quick d: work 5
+    1 slow e: work 6
+    """
+
+  with_tool(() => {
+    expect endings(run_command("compare - --within 5", input: input).stdout)
+      == ["committed 3 3", "rolled back 0 0", "expired 2 2", "shorter 1 1", "slow 1 1"]
+    expect endings(run_command("run db - --within 5", input: input).stdout)
+      == ["committed 3", "rolled back 0", "expired 2", "shorter 1", "slow 1"]
+  })
+}
+
+test "a deadline that's out of range is refused before anything runs" with scenarios {
+  command = each("run db", "compare")
+  with_tool(() => {
+    for number in ["0", "-1", "1.5", "1e3", "0x10", "1_0", "soon", "9223372036854775808"] {
+      result = run_command("{command} two --within {number}")
+      expect result.exit_code == 2 and result.stdout == "" and result.stderr.contains("--within")
+      expect run_command("{command} -", input: "0 t a: work 1\n0 t b within {number}: work 1")
+        == CommandResult {
+          exit_code: 2,
+          stderr: "pileup: line 2: within takes a whole number from 1 to 2^63 - 1\n",
+        }
+    }
+
+    expect run_command("show db").stderr == missing_message
+  })
+}
+
+test "any `within` adds the expired row, even one that has no effect" with scenarios {
+  with_tool(() => {
+    expect run_command("run db -", input: "0 t done: work 1").exit_code == 0
+    for (command, input) in [
+      ("run db - --within 9223372036854775807", ""),
+      ("run db -", "0 t done within 1: work 1"),
+      ("compare - --from db", "0 t done within 1: work 1"),
+      ("run db -", "1 t endless within 9223372036854775807: work 1"),
+    ] {
+      expect row(run_command(command, input: input).stdout, "expired")[0] == 0.0
+    }
+  })
+}
+
+test "the types that expired are sorted by their bytes, as keys are" with scenarios {
+  input = ["é", "b", "a9", "a10", "Z"].map(kind => "0 {kind} {kind}: work 2\n").join("")
+  with_tool(() => {
+    expect endings(run_command("run db - --within 1", input: input).stdout)[2..]
+      == ["expired 5", "Z 1", "a10 1", "a9 1", "b 1", "é 1"]
+  })
+}

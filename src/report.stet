@@ -3,15 +3,19 @@ import unicode
 import ./forecast { Lesson }
 import ./tally { Tally, Visit }
 
-pub fn summary(run: Tally) -> Text {
-  unicode.format_table(measures(run).map(((label, value)) => [label, value]), [:left, :right])
+pub fn summary(run: Tally, has_deadlines: Bool) -> Text {
+  rows = measures(run, has_deadlines, run.expired.keys())
+  unicode.format_table(rows.map(((label, value)) => [label, value]), [:left, :right])
 }
 
 // Two runs of one script side by side, and then how far each had got at four times along the way.
-pub fn comparison(controlled: Tally, everyone: Tally) -> Text {
+pub fn comparison(controlled: Tally, everyone: Tally, has_deadlines: Bool) -> Text {
   var rows: List<List<Text>> = [["", "admission control", "admit everyone"]]
-  others = measures(everyone)
-  for index, (label, value) in measures(controlled) { rows.push([label, value, others[index].1]) }
+  expired_kinds = Set.of(controlled.expired.keys() + everyone.expired.keys()).keys()
+  others = measures(everyone, has_deadlines, expired_kinds)
+  for index, (label, value) in measures(controlled, has_deadlines, expired_kinds) {
+    rows.push([label, value, others[index].1])
+  }
 
   first_end = min(controlled.now, everyone.now)
   for time in Set.of([first_end / 4, first_end / 2, first_end - first_end / 4, first_end]) {
@@ -34,13 +38,21 @@ pub fn collisions(lessons: [Lesson]) -> Text {
 }
 
 // The label and the value of each row, for a run that has ended.
-fn measures(run: Tally) -> List<(Text, Text)> {
+fn measures(run: Tally, has_deadlines: Bool, expired_kinds: [Text]) -> List<(Text, Text)> {
   committed = run.committed_by(run.now)
-  expired = run.visits.count(visit => visit.is_expired)
+  expired = run.expired.values().sum()
   times = run.visits.map(visit => visit.total_time()).sorted()
-  [
+  var endings: List<(Text, Text)> = [
     ("committed", "{committed}"),
     ("rolled back", "{run.visits.size - committed - expired}"),
+  ]
+
+  if has_deadlines { endings.push(("expired", "{expired}")) }
+  for kind in expired_kinds.sorted() {
+    endings.push(("  {kind}", "{run.expired.get(kind) else 0}"))
+  }
+
+  endings + [
     ("all ended by tick", "{run.now}"),
     ("mean wait in line", mean(run.visits, visit => visit.line_wait)),
     ("mean wait for locks", mean(run.visits, visit => visit.lock_wait)),

@@ -1,7 +1,7 @@
 // Adds up a run's events: who ended when, and where they spent their time.
 import ./events { Event }
 import ./locks { Load }
-import ./script { Ticks }
+import ./script { Arrival, Ticks }
 
 type Activity = in_line | working | blocked
 
@@ -13,7 +13,6 @@ pub type Visit {
   pub readonly line_wait: Int = 0,
   pub readonly lock_wait: Int = 0,
   pub readonly is_committed: Bool = false,
-  pub readonly is_expired: Bool = false,
 }
 
 pub fn Visit.total_time(self) -> Int { @since - @arrived_at }
@@ -33,6 +32,7 @@ pub type Tally {
   pub readonly postponed: Int = 0,
   pub readonly deadlocks: Int = 0,
   pub readonly overloads: Int = 0,
+  pub readonly expired: Map<Text, Int> = Map(),  // by type
   pub readonly now: Ticks = 0,
   load: Load = Load {},
   // Each lock counts once for every tick that it's held.
@@ -43,14 +43,14 @@ pub type Tally {
 pub fn Tally.new() -> Tally { Tally {} }
 
 // Adds one tick's events, and the load that it left.
-pub fn Tally.add(edit self, now: Ticks, happened: [Event], load: Load) {
+pub fn Tally.add(edit self, now: Ticks, happened: [Event], load: Load, arrivals: [Arrival]) {
   @held_ticks += i128(@load.held) * (now - @now)
   @blocked_ticks += i128(@load.blocked) * (now - @now)
   (@now, @load) = (now, load)
-  for event in happened { @add_event(event) }
+  for event in happened { @add_event(event, arrivals) }
 }
 
-fn Tally.add_event(edit self, event: Event) {
+fn Tally.add_event(edit self, event: Event, arrivals: [Arrival]) {
   if event.change is :arrived {
     @visits.push(Visit { arrived_at: event.time, since: event.time })
   }
@@ -74,7 +74,7 @@ fn Tally.add_event(edit self, event: Event) {
     }
     :expired(_) => {
       visit.switch_to(:working, event.time)
-      visit.is_expired = true
+      @expired.increment(arrivals[event.ticket].kind)
     }
   }
 }
