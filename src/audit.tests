@@ -3,12 +3,12 @@
 import ./engine { Engine }
 import ./events { Event }
 import ./locks { Load }
-import ./model { random_rush, run_alone }
+import ./model { hurried_rush, random_rush, run_alone }
 import ./policy { Percent, Policy }
 import ./records { Records }
 import ./script { Arrival, Step }
 
-// Rules 3, 5 and 6. The model never runs a shed attempt, so a write that one left would show.
+// Rules 3, 5, 6 and 8. The model never runs shed or expired work, so its writes would show.
 fn check_outcome(arrivals: [Arrival], history: [Event], final_records: Records) {
   var expected: Records = Map(), ended = List<Int>()
   for event in history {
@@ -16,6 +16,7 @@ fn check_outcome(arrivals: [Arrival], history: [Event], final_records: Records) 
     match event.change {
       :committed(_, reads) => expect run_alone(steps, edit expected) == reads
       :rolled_back(_, _) => expect run_alone(steps, edit expected) is none
+      :expired(_) => {}
       else => continue
     }
 
@@ -142,6 +143,7 @@ fn check_line(history: [Event], rules: Policy) {
   var waiting = Set<Int>(), overtaken = Map<Int, Int>()
   for event in history {
     if event.change is :arrived | :shed(_) { expect waiting.add(event.ticket) }
+    if event.change is :expired(:in_line) { expect waiting.swap_remove(event.ticket) }
     if event.change is :admitted(_) {
       expect waiting.swap_remove(event.ticket)
       for ticket in waiting {
@@ -153,20 +155,77 @@ fn check_line(history: [Event], rules: Policy) {
   expect overtaken.all((_, count) => count <= rules.max_overtakes)
 }
 
+// Whether a transaction has to expire at this time, if it hasn't ended.
+fn is_out_of_time(arrival: Arrival, time: Int, is_in_line: Bool, rules: Policy) -> Bool {
+  patience = arrival.patience else return false
+  left = arrival.time + patience - time
+  length = arrival.steps.sum(step => if step is :work(ticks) { ticks } else { 1 })
+  left <= 0 or (is_in_line and rules.gives_up_early and length > left)
+}
+
+// Rules 7, 8 and 9. Work expires at the first tick that it's out of time, and at no other.
+fn check_deadlines(arrivals: [Arrival], history: [Event], rules: Policy) {
+  var joined_at = Map<Int, Int>()
+  for event in history {
+    arrival = arrivals[event.ticket]
+    if arrival.patience is some(ticks) { expect event.time <= arrival.time + ticks }
+    match event.change {
+      :arrived | :shed(_) => joined_at[event.ticket] = event.time
+      :admitted(_) | :postponed(_) => expect not is_out_of_time(arrival, event.time, true, rules)
+      :expired(stage) => {
+        expect is_out_of_time(arrival, event.time, stage is :in_line, rules)
+        expect event.time == joined_at[event.ticket]
+          or not is_out_of_time(arrival, event.time - 1, stage is :in_line, rules)
+      }
+      else => {}
+    }
+  }
+}
+
+// A tick's expiries come together and in order of arrival, before any overload is shed. Only work
+// that's shed after them may expire later, and nothing expires after an admission.
+fn check_expiry_order(happened: [Event]) {
+  var is_past = false, has_admitted = false, shed_later = Set<Int>(), previous: Int? = none
+  for event in happened {
+    if event.change is :expired(_) {
+      expect not has_admitted and (not is_past or shed_later.has(event.ticket))
+      if previous is some(ticket) { expect ticket < event.ticket }
+      previous = event.ticket
+      continue
+    }
+
+    if previous.take() is not none or event.change is :shed(:overload) { is_past = true }
+    if is_past and event.change is :shed(_) { shed_later.add(event.ticket) }
+    if event.change is :admitted(_) { has_admitted = true }
+  }
+}
+
 type Overtakes = Int where 0 <= it <= 8
 
 test "any rush keeps the rules" (seed: Int, limit: Percent, max_overtakes: Overtakes) {
   rules = Policy { limit, max_overtakes, avoids_collisions: each(false, true) }
-  arrivals = random_rush(seed)
+  audit(random_rush(seed), rules)
+}
+
+test "any hurried rush keeps the rules" (seed: Int, limit: Percent, max_overtakes: Overtakes) {
+  (avoids_collisions, gives_up_early) = (each(false, true), each(false, true))
+  audit(hurried_rush(seed), Policy { limit, max_overtakes, avoids_collisions, gives_up_early })
+}
+
+fn audit(arrivals: [Arrival], rules: Policy) {
   var engine = Engine.new(rules, arrivals, Map()), history = List<Event>()
   var observer = Observer {}
   while engine.tick() is some(happened) {
     observer.check_tick(arrivals, happened, rules)
     expect engine.load() == observer.load_at(engine.now)
     expect observer.next_to_shed(engine.now, rules) is none
+    check_expiry_order(happened)
     history.append(happened)
   }
 
+  // A timer that outlived its transaction would run the clock on.
+  expect engine.now == (history.last()?.time else 0)
+  check_deadlines(arrivals, history, rules)
   check_line(history, rules)
   check_outcome(arrivals, history, engine.records)
 }

@@ -3,7 +3,7 @@ import server/scenarios {
   CommandResult, check_concurrent, power_loss, read_file_bytes, remove_file, run_command,
   write_file,
 }
-import ./model { random_rush, run_alone }
+import ./model { hurried_rush, random_rush, run_alone }
 
 const two_students = """
   0 housing ann: add beds 1; require beds <= 1; set room/ann North Hall
@@ -72,12 +72,12 @@ fn listing(records: Records) -> Text {
   records.keys().sorted().map(key => "{key} {records[key]}\n").join("")
 }
 
-// The second run starts from the files, and has to try again just those that rolled back.
+// The second run starts from the files, and has to try again just those that didn't commit.
 test "after any rush, the files hold the commits' writes and names, and nothing else" (
   seed: Int,
   limit: Percent,
 ) with scenarios {
-  arrivals = random_rush(seed)
+  arrivals = if each(false, true) { hurried_rush(seed) } else { random_rush(seed) }
   input = arrivals.map(arrival => arrival.line()).join("\n")
   steps = Map.of(arrivals, arrival => (arrival.name, arrival.steps))
   with_tool(() => {

@@ -29,6 +29,17 @@ pub fn random_rush(seed: Int) -> List<Arrival> {
   arrivals
 }
 
+// The same rush, in which most have a deadline. Some rushes have tight ones, and others loose.
+pub fn hurried_rush(seed: Int) -> List<Arrival> {
+  var rng = random.new(~seed), arrivals = random_rush(seed)
+  longest = 4 << rng.below(6)
+  for edit arrival in arrivals {
+    if rng.below(4) > 0 { arrival.patience = 1 + rng.below(longest) }
+  }
+
+  arrivals
+}
+
 // Runs one transaction by itself. Returns what it read, or none if it has to roll back.
 pub fn run_alone(steps: [Step], edit saved: Records) -> List<Entry>? {
   var current = copy saved, reads = List<Entry>()
