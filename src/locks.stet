@@ -3,6 +3,7 @@
 import random
 import sorted { SortedSet }
 import ./script { Ticket }
+import ./search { count_ahead }
 
 pub type Mode = shared | exclusive
 
@@ -55,7 +56,11 @@ fn Lock.grant_next(edit self) -> Ticket? {
 }
 
 // What one transaction holds, and what it's blocked on.
-type Owner { keys: Set<Text> = Set(), awaited: (Text, Mode)? = none }
+type Owner {
+  keys: Set<Text> = Set(),
+  awaited: (Text, Mode)? = none,
+  rank: Int = 0,  // ranks rise along a lock's queue, so a waiter can be found without a scan
+}
 
 fn Owner.note_grant(edit self, key: Str, edit load: Load) {
   if @awaited.take() is not none { load.blocked -= @keys.size }
@@ -77,6 +82,7 @@ pub type Locks {
   // Everyone who is obstructing is among these, so finding them takes no search of the whole table.
   suspects: SortedSet<Ticket> = SortedSet(),
   owners: Map<Ticket, Owner> = Map(),
+  waits: Int = 0,  // how many have begun
   pub readonly load: Load = Load {},
 }
   // The running totals are always what a count of every transaction's locks would give.
@@ -140,8 +146,18 @@ pub fn Locks.acquire(edit self, ticket: Ticket, key: Str, mode: Mode) -> Bool {
     owner.note_wait(key, mode, edit @load)
   }
 
-  if not is_granted { @note_contest(ticket, key) }
+  if not is_granted {
+    @assign_rank(ticket, key)
+    @note_contest(ticket, key)
+  }
+
   is_granted
+}
+
+// The waiter has just joined the key's queue, at one end or the other.
+fn Locks.assign_rank(edit self, waiter: Ticket, key: Str) {
+  @waits += 1
+  @owners[waiter].rank = if @by_key[key].waiters[0].ticket == waiter { -@waits } else { @waits }
 }
 
 // A transaction only starts to obstruct when it blocks, or when a key that it holds gets its first
@@ -219,7 +235,11 @@ fn Locks.leave_queue(edit self, ticket: Ticket) -> Text? {
   edit owner = @owners.get(ticket) else return none
   (key, _) = try owner.awaited.take()
   @load.blocked -= owner.keys.size
-  @by_key[key].waiters.retain(waiter => waiter.ticket != ticket)
+  rank = owner.rank
+  edit waiters = @by_key[key].waiters
+  position = count_ahead(waiters, waiter => @owners[waiter.ticket].rank < rank)
+  if waiters[position].ticket != ticket { panic("a queue is in order of rank") }
+  waiters.remove(position)
   key
 }
 
