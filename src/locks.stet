@@ -81,6 +81,7 @@ pub type Locks {
   contested: Set<Text> = Set(),  // the keys that have waiters
   // Everyone who is obstructing is among these, so finding them takes no search of the whole table.
   suspects: SortedSet<Ticket> = SortedSet(),
+  cleared: Set<Ticket> = Set(),  // those who are blocked, and no longer suspects
   owners: Map<Ticket, Owner> = Map(),
   waits: Int = 0,  // how many have begun
   pub readonly load: Load = Load {},
@@ -166,8 +167,12 @@ fn Locks.note_contest(edit self, waiter: Ticket, key: Str) {
   @contested.add(key)
   _ = @suspects.add(waiter)
   if @by_key[key].waiters.size > 2 { return }
-  for holder in @by_key[key].holders {
-    if @is_blocked(holder) { _ = @suspects.add(holder) }
+
+  // Waiters that keep expiring can each be the first, so this searches the smaller of the two sets.
+  holders = @by_key[key].holders
+  smaller = if holders.size <= @cleared.size { holders } else { @cleared }
+  for ticket in smaller.keys() {
+    if holders.has(ticket) and @cleared.swap_remove(ticket) { _ = @suspects.add(ticket) }
   }
 }
 
@@ -235,6 +240,8 @@ fn Locks.leave_queue(edit self, ticket: Ticket) -> Text? {
   edit owner = @owners.get(ticket) else return none
   (key, _) = try owner.awaited.take()
   @load.blocked -= owner.keys.size
+  @cleared.swap_remove(ticket)
+
   rank = owner.rank
   edit waiters = @by_key[key].waiters
   position = count_ahead(waiters, waiter => @owners[waiter.ticket].rank < rank)
@@ -266,6 +273,7 @@ fn Locks.grant_next(edit self, key: Str) -> Ticket? {
 
   ticket = try @by_key[key].grant_next()
   @owners[ticket].note_grant(key, edit @load)
+  @cleared.swap_remove(ticket)
   ticket
 }
 
@@ -289,6 +297,7 @@ pub fn Locks.latest_obstructor(edit self) -> Ticket? {
     suspect = copy try @suspects.last()
     if @is_obstructing(suspect) { return suspect }
     _ = @suspects.pop_last()
+    if @is_blocked(suspect) { @cleared.add(suspect) }
   }
 }
 

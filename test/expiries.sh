@@ -30,3 +30,7 @@ crowd "readers that are blocked, with a writer behind them" '
   print "99 t holder: set hot 1; work " 2 * n
   for (i = 0; i < n; i++) print "100 t r" i " within " 5 + i ": read rules; add hot 1"
   print "100 t writer: work " n / 2 "; set rules 1"'
+
+crowd "writers that give up one at a time, behind a crowd of readers" '
+  for (i = 0; i < n; i++) print "100 t r" i ": read rules; work " 4 * n
+  for (i = 0; i < n; i++) print 101 + 3 * i " t w" i " within 2: set rules 1"'
