@@ -396,6 +396,12 @@ fn Engine.expire_due(edit self) {
 }
 
 fn Engine.expire(edit self, ticket: Ticket) {
+  // It leaves no writes behind: the records are as they were, and its draft is gone.
+  claim identical(@records, old @records)
+  claim every other: Ticket {
+    @running.has(other) == (other != ticket and (old @running).has(other))
+  }
+
   if @running.has(ticket) {
     @report(ticket, :expired(if @locks.is_blocked(ticket) { :blocked } else { :running }))
     @drop_attempt(ticket)

@@ -180,6 +180,9 @@ fn Locks.note_contest(edit self, waiter: Ticket, key: Str) {
 pub fn Locks.release(edit self, ticket: Ticket) -> List<Ticket> {
   claim not @is_blocked(ticket) and every key: Text { not @holds(ticket, key, :shared) }
   claim every other: Ticket { other == ticket or @keeps_locks_of(other, old self) }
+  claim every other: Ticket {
+    @owners.has(other) == (other != ticket and (old @owners).has(other))
+  }
 
   var unblocked = List<Ticket>()
   if @leave_queue(ticket) is some(awaited) { @pass_on(awaited, edit unblocked) }
@@ -193,9 +196,17 @@ pub fn Locks.release(edit self, ticket: Ticket) -> List<Ticket> {
 
 // Releases each in turn, but only once they've all stopped waiting, so none gets another's lock.
 pub fn Locks.release_together(edit self, tickets: [Ticket]) -> List<Ticket> {
+  claim every ticket in tickets {
+    not @is_blocked(ticket) and every key: Text { not @holds(ticket, key, :shared) }
+  }
+
+  claim every other: Ticket { tickets.has(other) or @keeps_locks_of(other, old self) }
+
   var awaited = List<Text?>(), unblocked = List<Ticket>()
   for ticket in tickets { awaited.push(@leave_queue(ticket)) }
   for index, ticket in tickets {
+    invariant every released in tickets[..index] { not @owners.has(released) }
+
     // The lock is gone already if those before this one were the last to want it.
     if awaited[index] is some(key) and @by_key.has(key) { @pass_on(key, edit unblocked) }
     unblocked.append(@release(ticket))
