@@ -7,7 +7,7 @@ import ./line { Line }
 import ./locks { Load, Locks, Mode }
 import ./policy { Policy }
 import ./records { Draft, Records, Refusal }
-import ./script { Arrival, Step, Ticket, Ticks }
+import ./script { Arrival, Step, Ticket, Ticks, total_ticks }
 import ./serial { after_events, after_steps, has_serial_writes }
 import ./timers { Timers }
 
@@ -121,6 +121,24 @@ pub type Engine {
   claim every key: Text {
     has_serial_writes(@events, @arrivals, key, @reported.get(key))
   }
+  // Nobody is both running and in line.
+  claim every ticket, _ in @running {
+    ticket < @line.overtaken.size and not @line.waiting.has(ticket)
+  }
+  // The clock never passes the deadline of one that's either, since its timer comes first.
+  claim every ticket, _ in @running {
+    @timers.get(ticket) == @arrivals[ticket].deadline() and not @arrivals[ticket].is_late_at(@now)
+  }
+  claim every ticket in @line.waiting { not @arrivals[ticket].is_late_at(@now) }
+  claim every ticket in @line.waiting {
+    every time: Ticks {
+      @timers.is_due(ticket, time) == @policy.gives_up_on(@arrivals[ticket], time)
+    }
+  }
+
+spec fn Engine.is_unfinished(self, ticket: Ticket) -> Bool {
+  @running.has(ticket) or @line.waiting.has(ticket)
+}
 
 spec fn is_locked_for(step: Step, ticket: Ticket, granted: Locks) -> Bool {
   every key: Text {
@@ -159,8 +177,10 @@ pub fn Engine.load(self) -> Load { @locks.load }
 // Moves the clock to the next tick at which something happens, and returns what did. Returns none
 // once every transaction has ended.
 pub fn Engine.tick(edit self) -> List<Event>? fails ClockOverflow {
-  // There's no other way out of the line, to start an attempt, or to change a record.
+  // There's no other way out of the line, to expire, to start an attempt, or to change a record.
   claim never uses Line.admit except [Engine.admit]
+  claim never uses Line.leave except [Engine.expire]
+  claim never uses Engine.expire except [Engine.expire_due]
   claim never uses Attempt.new except [Engine.admit]
   claim never uses records.apply except [Engine.commit]
   claim never uses Draft.perform except [Engine.perform]
@@ -170,6 +190,13 @@ pub fn Engine.tick(edit self) -> List<Event>? fails ClockOverflow {
     identical(@reported, @records) and every key: Text {
       has_serial_writes(happened, @arrivals, key, (old @reported).get(key))
         and @records.get(key) == after_events(happened, key, (old @reported).get(key))
+    }
+  }
+
+  // No transaction outlasts its deadline's tick.
+  claim if succeeds {
+    every ticket: Ticket {
+      if @is_unfinished(ticket) { not @arrivals[ticket].is_late_at(@now + 1) }
     }
   }
 
@@ -202,6 +229,8 @@ fn sooner(a: Ticks?, b: Ticks?) -> Ticks? {
 }
 
 fn Engine.arrive(edit self) {
+  proved require @next_arrival_time() == @now
+
   ticket = @line.join()
   @timers.set(ticket, @policy.expiry_in_line(@arrivals[ticket]))
   @report(ticket, :arrived)
@@ -210,6 +239,16 @@ fn Engine.arrive(edit self) {
 fn Engine.report(edit self, ticket: Ticket, take change: Change) {
   // `commit` adds its own event, together with the change to the records.
   proved require change is not :committed(_, _)
+
+  // Nothing expires without a deadline, or before its time.
+  proved require if change is :expired(stage) {
+    @arrivals.get(ticket) is some(arrival)
+      and if stage is :in_line {
+        @policy.gives_up_on(arrival, @now)
+      } else {
+        arrival.deadline() == @now
+      }
+  }
 
   @events.push(Event { time: @now, ticket, change })
 }
@@ -239,6 +278,10 @@ fn Engine.report_postponed(edit self, first_new: Ticket) {
 
 // Each one takes its first step at once, so that the next decision sees its lock.
 fn Engine.admit_waiting(edit self) {
+  claim if succeeds {
+    every ticket: Ticket { not @timers.is_due(ticket, @now) }
+  }
+
   loop {
     @expire_due()  // By now, that's only work that was shed too late to finish.
     if @is_over_limit() { break }
@@ -256,6 +299,12 @@ fn Engine.admit(edit self, position: Size) -> Ticket {
   proved require position < @line.waiting.size
   proved require every ahead in 0..position {
     @line.overtaken[@line.waiting[ahead]] < @policy.max_overtakes
+  }
+
+  // Admission control never starts work that can't finish in time.
+  proved require if @policy.gives_up_early
+      and @arrivals.get(@line.waiting[position]) is some(arrival) {
+    not arrival.is_late_at(@now + total_ticks(arrival.steps))
   }
 
   ticket = @line.admit(position)
@@ -339,6 +388,9 @@ fn Engine.commit(edit self, ticket: Ticket) {
   proved require @running.get(ticket) is some(attempt)
     and attempt.steps_done == @arrivals[ticket].steps.size
 
+  // Nothing commits after its deadline.
+  proved require not @arrivals[ticket].is_late_at(@now)
+
   // The records change as if the whole transaction ran now, alone, and met its requirements.
   claim every key: Text {
     @records.get(key) == after_steps(@arrivals[ticket].steps, key, (old @records).get(key))
@@ -369,7 +421,7 @@ fn Engine.shed_overload(edit self) -> Bool {
 
 // Only a blocked transaction is shed, so it has no turn to cancel.
 fn Engine.shed(edit self, ticket: Ticket, cause: ShedCause) {
-  require @locks.is_blocked(ticket)
+  require @running.has(ticket) and @locks.is_blocked(ticket)
 
   // It leaves no writes behind: the records are as they were, and its draft is gone.
   claim identical(@records, old @records) and not @running.has(ticket)
@@ -390,12 +442,45 @@ fn Engine.shed(edit self, ticket: Ticket, cause: ShedCause) {
 
 // Those that are due all end before any of their locks is passed on.
 fn Engine.expire_due(edit self) {
+  claim every ticket: Ticket { not @timers.is_due(ticket, @now) }
+
+  // They leave no writes, no place in line and no locks behind.
+  claim identical(@records, old @records)
+  claim every ticket: Ticket {
+    if (old @timers).is_due(ticket, @now) {
+      not @is_unfinished(ticket)
+        and not @locks.is_blocked(ticket)
+        and every key: Text { not @locks.holds(ticket, key, :shared) }
+    }
+  }
+
   due = @timers.due(@now)
-  for ticket in due { @expire(ticket) }
+  for index, ticket in due {
+    invariant every other: Ticket {
+      if due[..index].has(other) {
+        not @is_unfinished(other) and @timers.get(other) is none
+      } else {
+        @timers.get(other) == (old @timers).get(other)
+      }
+    }
+
+    @expire(ticket)
+  }
+
   @wake(@locks.release_together(due))
 }
 
 fn Engine.expire(edit self, ticket: Ticket) {
+  proved require @timers.is_due(ticket, @now) or not @is_unfinished(ticket)
+  claim every other: Ticket {
+    if other == ticket {
+      not @line.waiting.has(other) and @timers.get(other) is none
+    } else {
+      @line.waiting.has(other) == (old @line.waiting).has(other)
+        and @timers.get(other) == (old @timers).get(other)
+    }
+  }
+
   // It leaves no writes behind: the records are as they were, and its draft is gone.
   claim identical(@records, old @records)
   claim every other: Ticket {
@@ -406,20 +491,24 @@ fn Engine.expire(edit self, ticket: Ticket) {
     @report(ticket, :expired(if @locks.is_blocked(ticket) { :blocked } else { :running }))
     @drop_attempt(ticket)
   } else {
-    @report(ticket, :expired(:in_line))
     @line.leave(ticket)
     @timers.set(ticket, none)
     @giving_way.swap_remove(ticket)
+    @report(ticket, :expired(:in_line))
   }
 }
 
 // Drops the attempt with its draft, and passes its locks on.
 fn Engine.stop(edit self, ticket: Ticket) {
+  proved require not @line.waiting.has(ticket)
+
   @drop_attempt(ticket)
   @wake(@locks.release(ticket))
 }
 
 fn Engine.drop_attempt(edit self, ticket: Ticket) {
+  proved require not @line.waiting.has(ticket)
+
   @running.swap_remove(ticket)
   @timers.set(ticket, none)
   _ = @running_in_order.remove(ticket)

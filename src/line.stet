@@ -101,7 +101,7 @@ pub fn Line.leave(edit self, ticket: Ticket) {
     @waiting.has(other) == (other != ticket and (old @waiting).has(other))
   }
 
-  claim @overtaken == old @overtaken
+  claim (old @waiting).has(ticket) and @overtaken == old @overtaken
 
   position = count_ahead(@waiting, other => other < ticket)
   if @waiting.get(position) != ticket { panic("only a transaction in line leaves it") }

@@ -1,6 +1,6 @@
 // The settings that decide who is admitted.
 import ./locks { Load }
-import ./script { Arrival, Ticks }
+import ./script { Arrival, Ticks, total_ticks }
 
 pub type Percent = Int where 0 <= it <= 100
 
@@ -18,12 +18,22 @@ pub fn Policy.is_exceeded_by(self, load: Load) -> Bool {
   i128(load.blocked) * 100 > i128(load.held) * @limit
 }
 
+// Whether a transaction that's in line at this time has to expire.
+pub spec fn Policy.gives_up_on(self, arrival: Arrival, time: Int) -> Bool {
+  arrival.is_late_at(time + 1)
+    or (@gives_up_early and arrival.is_late_at(time + total_ticks(arrival.steps)))
+}
+
 // The tick from which the transaction expires if it's in line.
 pub fn Policy.expiry_in_line(self, arrival: Arrival) -> Ticks? {
+  claim every time: Ticks {
+    (result is some(due) and due <= time) == @gives_up_on(arrival, time)
+  }
+
   deadline = try arrival.deadline()
   if not @gives_up_early { return deadline }
   last_start = deadline - arrival.length()
-  if last_start < arrival.time { arrival.time } else { Int(last_start + 1) }
+  if last_start < 0 { 0 } else { Int(min(last_start + 1, deadline)) }
 }
 
 test "a share that's exactly at the limit doesn't exceed it" {

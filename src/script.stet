@@ -47,10 +47,31 @@ pub data Arrival {
 }
 
 // The last tick in which the transaction may end. One that the clock can't reach counts as none.
-pub fn Arrival.deadline(self) -> Ticks? { try @time.checked_add(try @patience) }
+pub fn Arrival.deadline(self) -> Ticks? {
+  claim if @patience is some(ticks) and @time + ticks <= Int.max_value() {
+    result is some(deadline) and deadline == @time + ticks
+  } else {
+    result is none
+  }
+
+  try @time.checked_add(try @patience)
+}
+
+// Whether this time is past the transaction's deadline.
+pub spec fn Arrival.is_late_at(self, time: Int) -> Bool {
+  @deadline() is some(deadline) and time > deadline
+}
+
+pub spec fn total_ticks(steps: [Step]) -> Int {
+  steps.sum(step => if step is :work(ticks) { ticks } else { 1 })
+}
 
 // How many ticks the transaction takes if it never blocks.
-pub fn Arrival.length(self) -> i128 { @steps.sum(step => i128(step.duration())) }
+pub fn Arrival.length(self) -> i128 {
+  claim result == total_ticks(@steps)
+
+  @steps.sum(step => i128(step.duration()))
+}
 
 pub table Problem | message: Str {
   bad_heading     | "expected TIME TYPE NAME: STEP; STEP; ..."
