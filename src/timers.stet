@@ -45,7 +45,6 @@ pub fn Timers.due(self, now: Ticks) -> List<Ticket> {
 
   var tickets = List<Ticket>()
   spec entries = @by_time.entries()
-  proof @by_time.is_ascending_when_valid()
   for entry in @by_time.iter() {
     invariant tickets.size <= entries.size and _rest.entries() == entries[tickets.size..]
     invariant every index, ticket in tickets {
