@@ -27,10 +27,10 @@ Some of what the last one prints, with times in ticks:
 
 Control ends the rush 15 times sooner. The median shows its price: quick work waits in line too.
 
-`run` and `compare` take `--limit N`, the blocked share's limit in percent (25), and
-`--overtakes N`, how often one transaction may be overtaken (20). `compare --from DATABASE` starts
-from saved records. A script named `-` is standard input. The exit code is 1 for a problem with the
-database, and 2 for one with the script or the options.
+`run` and `compare` take `--limit N`, the blocked share's limit in percent (25), `--overtakes N`,
+how often one transaction may be overtaken (20), and `--within N`, which sets deadlines.
+`compare --from DATABASE` starts from saved records. A script named `-` is standard input. The exit
+code is 1 for a problem with the database, and 2 for one with the script or the options.
 
 After a crash, run the same script again. Transactions that have committed are skipped, by name.
 
@@ -57,6 +57,32 @@ Each line is `TIME TYPE NAME: STEP; STEP; ...`, or a comment that begins with `#
 
 A transaction keeps its locks until it ends, and commits after its last step.
 
+## Deadlines
+A line that begins `TIME TYPE NAME within N:` has its deadline at tick TIME + N, and `--within N`
+does the same for the other lines. N is from 1 to 2^63 - 1, and a deadline past the clock's last
+tick counts as none.
+
+    0 housing bo within 7: set room/bo Elm 14; add hall/elm 1; work 3
+
+A transaction may still commit or roll back in its deadline's tick. Otherwise it expires then,
+whether in line, blocked or running. It leaves no writes, and running the script again retries it.
+Admission control gives up sooner on one in line, as soon as its steps wouldn't fit before its
+deadline. Admitting everyone has no such foresight.
+
+The summary then counts the expiries, by type. This is from `compare --within 500`, on
+`rush --students 5000 --ticks 3000`:
+
+                                   admission control  admit everyone
+    committed                                  10266            9985
+    rolled back                                    0              86
+    expired                                     4734            4929
+      advising                                  3543            4929
+      housing                                   1186               0
+      id                                           5               0
+
+Tight deadlines clear a pileup by themselves. With `--within 30`, admitting everyone commits more:
+10,701 against 9,873.
+
 ## How it decides
 - **Admit.** The blocked share is the locks held by blocked transactions, out of all locks held.
   While it's over the limit, everyone waits in line, in order of arrival.
@@ -78,12 +104,18 @@ A transaction keeps its locks until it ends, and commits after its last step.
   its `require` steps would all pass then.
 - A tick that has a commit is printed only after the log has accepted one save for it. That save has
   just the names of the tick's commits, and changes the records just as their steps would, one
-  transaction at a time. So it has all of their writes, and none from work that was shed or rolled
-  back. Replaying that save has the same effect on the records and the names.
+  transaction at a time. So it has all of their writes, and none from work that was shed, rolled back
+  or expired. Replaying that save has the same effect on the records and the names.
+- Nothing commits after its deadline, and nothing is still in line or running when that tick is over.
+- Expiring changes no record, drops the transaction's unsaved writes, and leaves it with no lock and
+  no place in line or in a lock's queue.
+- Work without a deadline never expires. Other work only expires in its deadline's tick or, under
+  admission control, while it's in line and can't finish in time.
+- Admission control never admits work whose steps wouldn't fit before its deadline.
 - Only `run` writes to the disk.
 
-The proofs stop at the log, which is Stet's `server/wal`, and start from the steps and the settings
-that the engine is given. They don't say that anything ever commits.
+The proofs stop at the log, which is Stet's `server/wal`, and start from the steps, the deadlines
+and the settings that the engine is given. They don't say that anything ever commits.
 
 ## What's only tested
 - Every transaction ends, and ends once. The values that it reads, and whether it rolls back, match
@@ -95,7 +127,9 @@ that the engine is given. They don't say that anything ever commits.
   twice. The faults are also aimed at a tick with several commits, and at checkpoints that are made
   to come early. Checkpoints at their real size, of 4 MiB, are only run without faults. A damaged
   log, two runs at once, and reading during a run and its checkpoint are tested too.
-- `--limit` and `--overtakes` reach the engine, in both `run` and `compare`.
+- `--limit`, `--overtakes` and `--within` reach the engine, in both `run` and `compare`, and only
+  admission control is set to give up early.
+- The order of expiries in a tick, and that none gets a lock from another that expires with it.
 - The choice of what to shed over the limit, and the rates that a crowd teaches, match what's worked
   out from the script.
 - Reading scripts and putting them in order of arrival, skipping what has committed, finding
@@ -103,7 +137,8 @@ that the engine is given. They don't say that anything ever commits.
 
 ## What's checked at run time
 A run panics if work is left with nothing able to move, if a blocked transaction asks for another
-lock, or if one that isn't blocked is shed.
+lock, if one that isn't running and blocked is shed, or if one that leaves the line or a lock's
+queue isn't found there.
 
 ## Size
 Records and the script are held in memory. A day of 100,000 students (300,000 transactions) took 13
@@ -111,3 +146,7 @@ seconds and 570 MB to run, with a sync for each tick that has a commit. `compare
 every restart of admitting everyone, and those can grow with the square of the rush: 8,000 students
 over 300 ticks took 4 seconds. Pileups of up to 200,000 transactions, in the shapes of
 test/crowds.sh, take a second or two to compare.
+
+Expiring 100,000 transactions, in line or behind one lock, takes under half a second to compare if
+they leave from either end, and up to 4 seconds if they all leave from the middle. That case grows
+with the square of the queue: 300,000 that arrived in one tick took 7 seconds to run.

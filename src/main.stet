@@ -131,7 +131,7 @@ fn publish(edit database: Store, happened: [Event], arrivals: [Arrival], is_trac
   claim if succeeds and has_commit { Store.save returned _ }
 
   // That's its only save. It has just the names of the tick's commits, and changes each record just
-  // as their steps would, so it has nothing from work that was shed or rolled back.
+  // as their steps would, so it has nothing from work that was shed, rolled back or expired.
   claim Store.save.calls.size <= 1
   claim before Store.save(_, batch) {
     every name: Text { batch.names(name) == has_commit_of(name, happened, arrivals) }

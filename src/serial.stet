@@ -51,7 +51,7 @@ pub spec fn after_events(happened: [Event], key: Str, start: Text?) -> Text? {
 }
 
 // The record's value if the transactions that commit in these events ran one at a time. It goes by
-// the script alone, so work that was shed or rolled back plays no part.
+// the script alone, so work that was shed, rolled back or expired plays no part.
 pub spec fn after_commits(happened: [Event], arrivals: [Arrival], key: Str, start: Text?) -> Text?
     fails Refusal {
   last = happened.last() else return start
