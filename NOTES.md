@@ -1,11 +1,9 @@
 # Notes
 
 ## Open questions about the spec
-- **Does `--within` cover a line whose own deadline is past the clock's last tick?** Here it doesn't,
-  so that transaction has no deadline at all.
-- **When in its tick does work that was shed too late expire?** Here it joins the tick's other
-  expiries if it was shed before them. Otherwise it expires once all of the tick's shedding is over,
-  together with any others like it, just before the line is admitted.
+- **May a sooner deadline pass someone who has been overtaken the set number of times?** Here it
+  may not, since SPEC.md sets that limit and `--soonest-first` doesn't lift it. So urgent work can
+  still expire behind work that's in no hurry, unless `--overtakes` is raised.
 
 ## Rules that must always hold
 1. Nothing is admitted while the share of locks held by blocked transactions is over its limit.
@@ -19,10 +17,19 @@
 7. Nothing commits after its deadline, and no transaction outlasts that tick.
 8. Expired work leaves no writes and no locks behind, and work without a deadline never expires.
 9. Admission control never starts work that can't finish in time.
+10. With `--soonest-first`, of two that could each be admitted next, the one with the later deadline,
+    or with none, never goes first. One could be admitted next if it's among the first 64 in line,
+    isn't likely to collide or giving way to a rival, and would break none of the rules above.
+11. Otherwise the earlier arrival of the two goes first: in a tie, if neither has a deadline, or
+    without the option.
 
 ## Other rules that a user would notice
 - To overtake is to be admitted while an earlier arrival waits in line. Transactions may commit in
   another order than they arrived, even with `--overtakes 0`.
+- Going first for a sooner deadline is overtaking too, even if the other is admitted in the same
+  tick. So `--soonest-first` changes nothing with `--overtakes 0`.
+- `--within` doesn't cover a line whose own deadline is past the clock's last tick. That one has no
+  deadline, so `--soonest-first` tries it after one whose deadline is the last tick.
 - A script's lines may be in any order. Arrivals at the same tick keep the script's order.
 - In a tick, arrivals join the line, running transactions take their steps, those that are due
   expire, whoever that unblocks takes a step, overload is shed, and then the line is admitted, one
@@ -31,16 +38,17 @@
   printed in order of arrival, and then their locks are passed on in that order.
 - Even the earliest arrival expires. Expiring overtakes nobody, and whoever has expired holds nobody
   back. One that expires on arrival isn't counted as postponed. One that's shed too late counts as
-  shed, and expires in line in that tick, before anyone is admitted.
+  shed, and expires in line in that tick. It joins the tick's other expiries if it was shed before
+  them. Otherwise it expires once all of the shedding is over, just before the line is admitted.
 - The summary's other rows take an expired transaction to end when it expired, with its waits up to
   then. A deadline on a line that's skipped is enough for the summary to have its `expired` row.
 - A step that would pass the clock's last tick is only an error for work that has no deadline.
 - A share exactly at the limit doesn't exceed it. With no locks held, it's never exceeded. A key that
   two transactions share counts as two locks. The mean share is weighted by how long each is held.
 - Waiters for a lock are served in order, except that a reader who starts to write goes first.
-- Only the first 64 in line are considered for admission.
+- Each pick from the line considers only the 64 earliest arrivals that are then in it.
 - The earliest arrival that's running is never shed. Shed work stays in line while the rival that it
-  was blocked behind is running.
+  was blocked behind is running, however soon its deadline.
 - Each run learns from scratch, and takes an unknown pair of types to collide once in 8 meetings. So
   even harmless work starts nine at a time, and a type should be shared by many transactions.
 - The table of types that collide shows the forecast at the end of the run, and isn't a count. It
