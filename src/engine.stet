@@ -285,10 +285,14 @@ fn Engine.admit_waiting(edit self) {
   loop {
     @expire_due()  // By now, that's only work that was shed too late to finish.
     if @is_over_limit() { break }
-    position = @line.choose(lookahead, ticket => @is_welcome(ticket)) else break
+    position = @choose() else break
     ticket = @admit(position)
     @take_step(ticket)
   }
+}
+
+fn Engine.choose(self) -> Size? {
+  @line.choose(lookahead, ticket => @policy.rank(@arrivals[ticket]), ticket => @is_welcome(ticket))
 }
 
 fn Engine.admit(edit self, position: Size) -> Ticket {

@@ -224,3 +224,39 @@ test "work that's shed too late expires before anyone else is admitted" {
     "d admitted (0 of 2 locks blocked)",
   ]
 }
+
+const by_deadline = Policy { ..control, max_overtakes: 99, soonest_first: true }
+
+fn admissions(text: Str, rules: Policy) -> List<Text> {
+  play(text, rules).0.filter(line => line.contains("admitted")).map(line => line.words().list()[1])
+}
+
+test "a sooner deadline can't pass one that has been overtaken the set number of times" {
+  text = "0 t a: work 1\n0 t b within 9: work 1\n0 t c within 8: work 1\n0 t d within 7: work 1"
+  (max_overtakes, order) = each((0, "a b c d"), (1, "d a b c"), (2, "d c a b"), (3, "d c b a"))
+  expect admissions(text, Policy { ..by_deadline, max_overtakes }).join(" ") == order
+}
+
+test "the soonest deadline isn't seen until it's among the first 64 in line" {
+  (ahead, position) = each((63, 0), (64, 1), (70, 7))
+  text = List.filled_by(ahead, number => "0 t t{number}: work 1\n").join("")
+  expect admissions(text + "0 t urgent within 5: work 1", by_deadline).find("urgent") == position
+}
+
+test "the soonest deadline is passed over if it's likely to collide" {
+  var text = ""
+  for number in 0..40 { text.add("0 hot early{number}: add beds 1; work 2\n") }
+  text.add("500 hot a: add beds 1; work 9\n500 hot b: add beds 1\n")
+  text.add("501 id card: work 1\n501 hot c within 50: add beds 1\n501 hot d within 30: add beds 1")
+  expect at_tick(501, text, by_deadline)[3..] == [
+    "card admitted (0 of 1 locks blocked)",
+    "c postponed (likely to collide)",
+    "d postponed (likely to collide)",
+  ]
+}
+
+test "the later arrival is still the one that's shed, and gives way despite its deadline" {
+  text = "0 t a: add x 1; add y 1; work 5\n0 t b within 20: add y 1; add x 1\n2 u c: work 1"
+  expect at_tick(1, text, by_deadline).has("b shed (deadlock)")
+  expect admissions(text, by_deadline) == ["b", "a", "c", "b"]
+}

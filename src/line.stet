@@ -51,21 +51,32 @@ pub fn Line.rejoin(edit self, ticket: Ticket) {
   @waiting.insert(position, ticket)
 }
 
-// Returns the position of the first transaction that `is_welcome`, and that may overtake all who
-// are ahead of it. It only looks at the first `lookahead` in line.
-pub fn Line.choose(self, lookahead: Size, is_welcome: fn(Ticket) -> Bool) -> Size? {
+// Returns the position of a transaction that `is_welcome`, and that may overtake all who are ahead
+// of it: the first of those with the lowest rank. It only looks at the first `lookahead` in line.
+pub fn Line.choose(
+  self,
+  lookahead: Size,
+  rank_of: fn(Ticket) -> u64,
+  is_welcome: fn(Ticket) -> Bool,
+) -> Size? {
   claim if result is some(position) {
     position < @waiting.size
       and every ahead in 0..position { @overtaken[@waiting[ahead]] < @max_overtakes }
   }
 
+  var best: Size? = none, best_rank: u64 = 0
   for position in 0..min(lookahead, @waiting.size) {
     ticket = @waiting[position]
-    if is_welcome(ticket) { return position }
-    if @overtaken[ticket] >= @max_overtakes { return none }
+    rank = rank_of(ticket)
+    if (best is none or rank < best_rank) and is_welcome(ticket) {
+      if rank == 0 { return position }  // Nobody further back can beat it.
+      (best, best_rank) = (position, rank)
+    }
+
+    if @overtaken[ticket] >= @max_overtakes { break }
   }
 
-  none
+  best
 }
 
 // Takes the transaction at this position out of the line, and counts that against all ahead of it.

@@ -5,7 +5,7 @@ fn line_of(size: Int, max_overtakes: Size) -> Line {
 }
 
 fn Line.admit_any_but(edit self, unwelcome: Ticket) -> Ticket? {
-  @admit(try @choose(9, ticket => ticket != unwelcome))
+  @admit(try @choose(9, _ => 0, ticket => ticket != unwelcome))
 }
 
 test "nobody passes a transaction that has been overtaken the set number of times" {
@@ -32,8 +32,8 @@ test "a transaction that rejoins has its place and its count" {
 
 test "the choice looks no further than it's told to" {
   line = line_of(5, 1)
-  expect line.choose(3, ticket => ticket == 3) is none
-  expect line.choose(4, ticket => ticket == 3) == 3
+  expect line.choose(3, _ => 0, ticket => ticket == 3) is none
+  expect line.choose(4, _ => 0, ticket => ticket == 3) == 3
 }
 
 test "a transaction that leaves overtakes nobody, and holds nobody back" {
@@ -42,4 +42,11 @@ test "a transaction that leaves overtakes nobody, and holds nobody back" {
   expect line.admit_any_but(0) == 1 and line.admit_any_but(0) is none
   line.leave(0)
   expect line.admit_any_but(0) == 3
+}
+
+test "the choice is the lowest rank that's welcome, and the earlier in a tie" {
+  line = line_of(5, 1)
+  ranks: List<u64> = [9, 5, 2, 5, 7]
+  expect line.choose(9, ticket => ranks[ticket], _ => true) == 2
+  expect line.choose(9, ticket => ranks[ticket], ticket => ticket != 2) == 1
 }

@@ -9,6 +9,7 @@ pub data Policy {
   max_overtakes: Size = 0,
   avoids_collisions: Bool = false,  // whether to postpone work that's likely to collide
   gives_up_early: Bool = false,     // whether work in line expires once it can't finish in time
+  soonest_first: Bool = false,      // whether the line is tried in order of deadline
 }
 
 // No share exceeds 100%, so this holds nobody back.
@@ -16,6 +17,12 @@ pub const admit_everyone = Policy { limit: 100 }
 
 pub fn Policy.is_exceeded_by(self, load: Load) -> Bool {
   i128(load.blocked) * 100 > i128(load.held) * @limit
+}
+
+// The line is tried from the lowest rank up. Having no deadline ranks after the clock's last tick.
+pub fn Policy.rank(self, arrival: Arrival) -> u64 {
+  if not @soonest_first { return 0 }
+  if arrival.deadline() is some(deadline) { u64(deadline) } else { u64.max_value() }
 }
 
 // Whether a transaction that's in line at this time has to expire.
