@@ -40,6 +40,7 @@ data Control {
   limit: Percent = 25,  // admit nothing while blocked transactions hold over N% of the locks
   overtakes: u32 = 20,  // how many times a transaction in line may be overtaken
   within: Patience?,    // a deadline N ticks after arrival, for those that have none of their own
+  soonest_first: Bool,  // try the line in order of deadline, as far as --overtakes allows
 }
 
 data Show {
@@ -60,7 +61,13 @@ Rush is cli.Cli {}
 Show is cli.Cli { prefix as "--prefix TEXT" }
 
 fn Control.policy(self) -> Policy {
-  Policy { limit: @limit, max_overtakes: @overtakes, avoids_collisions: true, gives_up_early: true }
+  Policy {
+    limit: @limit,
+    max_overtakes: @overtakes,
+    avoids_collisions: true,
+    gives_up_early: true,
+    soonest_first: @soonest_first,
+  }
 }
 
 fn Control.with_deadlines(self, take arrivals: List<Arrival>) -> List<Arrival> {
