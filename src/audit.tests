@@ -155,6 +155,38 @@ fn check_line(history: [Event], rules: Policy) {
   expect overtaken.all((_, count) => count <= rules.max_overtakes)
 }
 
+// The lowest of these is tried first.
+fn sort_key(arrivals: [Arrival], ticket: Int, rules: Policy) -> (Bool, Int, Int) {
+  if rules.soonest_first and arrivals[ticket].patience is some(ticks) {
+    return (false, arrivals[ticket].time + ticks, ticket)
+  }
+
+  (true, 0, ticket)
+}
+
+// Rules 10 and 11. The forecast goes by type, so another of the admitted one's type is welcome too,
+// unless it was shed.
+fn check_picks(arrivals: [Arrival], history: [Event], rules: Policy) {
+  var waiting = Set<Int>(), shed = Set<Int>(), overtaken = List.filled(arrivals.size, 0)
+  for event in history {
+    if event.change is :shed(_) { shed.add(event.ticket) }
+    if event.change is :arrived | :shed(_) { waiting.add(event.ticket) }
+    if event.change is :admitted(_) {
+      for other in waiting.keys().sorted().first_items(64) {
+        is_alike = arrivals[other].kind == arrivals[event.ticket].kind and not shed.has(other)
+        if is_alike or not rules.avoids_collisions {
+          expect sort_key(arrivals, event.ticket, rules) <= sort_key(arrivals, other, rules)
+        }
+
+        if overtaken[other] == rules.max_overtakes { break }
+        if other < event.ticket { overtaken[other] += 1 }
+      }
+    }
+
+    if event.change is :admitted(_) | :expired(:in_line) { waiting.swap_remove(event.ticket) }
+  }
+}
+
 // Whether a transaction has to expire at this time, if it hasn't ended.
 fn is_out_of_time(arrival: Arrival, time: Int, is_in_line: Bool, rules: Policy) -> Bool {
   patience = arrival.patience else return false
@@ -212,6 +244,33 @@ test "any hurried rush keeps the rules" (seed: Int, limit: Percent, max_overtake
   audit(hurried_rush(seed), Policy { limit, max_overtakes, avoids_collisions, gives_up_early })
 }
 
+test "any rush keeps the rules, soonest first" (
+  seed: Int,
+  limit: Percent,
+  max_overtakes: Overtakes,
+) {
+  (avoids_collisions, gives_up_early) = (each(false, true), each(false, true))
+  rules = Policy { limit, max_overtakes, avoids_collisions, gives_up_early, soonest_first: true }
+  audit(hurried_rush(seed), rules)
+}
+
+test "soonest first changes nothing without deadlines, or without overtakes" (
+  seed: Int,
+  limit: Percent,
+  overtakes: Overtakes,
+) {
+  (arrivals, max_overtakes) = each((random_rush(seed), overtakes), (hurried_rush(seed), 0))
+  rules = Policy { limit, max_overtakes, avoids_collisions: true, gives_up_early: true }
+  expect history_of(arrivals, Policy { ..rules, soonest_first: true })
+    == history_of(arrivals, rules)
+}
+
+fn history_of(arrivals: [Arrival], rules: Policy) -> List<Event> {
+  var engine = Engine.new(rules, arrivals, Map()), history = List<Event>()
+  while engine.tick() is some(happened) { history.append(happened) }
+  history
+}
+
 fn audit(arrivals: [Arrival], rules: Policy) {
   var engine = Engine.new(rules, arrivals, Map()), history = List<Event>()
   var observer = Observer {}
@@ -227,5 +286,6 @@ fn audit(arrivals: [Arrival], rules: Policy) {
   expect engine.now == (history.last()?.time else 0)
   check_deadlines(arrivals, history, rules)
   check_line(history, rules)
+  check_picks(arrivals, history, rules)
   check_outcome(arrivals, history, engine.records)
 }
