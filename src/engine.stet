@@ -282,6 +282,11 @@ fn Engine.admit_waiting(edit self) {
     every ticket: Ticket { not @timers.is_due(ticket, @now) }
   }
 
+  // Nobody who could be admitted is left waiting, as for a sooner deadline that's passed over.
+  claim if succeeds and not @is_over_limit() {
+    every position in 0..@line.waiting.size { not @is_candidate(position) }
+  }
+
   loop {
     @expire_due()  // By now, that's only work that was shed too late to finish.
     if @is_over_limit() { break }
@@ -293,6 +298,17 @@ fn Engine.admit_waiting(edit self) {
 
 fn Engine.choose(self) -> Size? {
   @line.choose(lookahead, ticket => @policy.rank(@arrivals[ticket]), ticket => @is_welcome(ticket))
+}
+
+// Whether the one at this position could be admitted next, if the blocked share allows anyone.
+spec fn Engine.is_candidate(self, position: Size) -> Bool {
+  @line.can_reach(position, 64) and @is_welcome(@line.waiting[position])
+}
+
+// Whether the option puts the one at this position before the one at the other.
+spec fn Engine.is_more_urgent(self, position: Size, other: Size) -> Bool {
+  @policy.soonest_first
+    and @arrivals[@line.waiting[position]].is_due_before(@arrivals[@line.waiting[other]])
 }
 
 fn Engine.admit(edit self, position: Size) -> Ticket {
@@ -309,6 +325,15 @@ fn Engine.admit(edit self, position: Size) -> Ticket {
   proved require if @policy.gives_up_early
       and @arrivals.get(@line.waiting[position]) is some(arrival) {
     not arrival.is_late_at(@now + total_ticks(arrival.steps))
+  }
+
+  // It never goes before a more urgent candidate, and only overtakes those that are less urgent.
+  proved require @is_candidate(position)
+  proved require every other in 0..@line.waiting.size {
+    if @is_candidate(other) {
+      not @is_more_urgent(other, position)
+        and (position <= other or @is_more_urgent(position, other))
+    }
   }
 
   ticket = @line.admit(position)

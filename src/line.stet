@@ -51,6 +51,12 @@ pub fn Line.rejoin(edit self, ticket: Ticket) {
   @waiting.insert(position, ticket)
 }
 
+// Whether this position is among the first `lookahead`, and may overtake all that are ahead of it.
+pub spec fn Line.can_reach(self, position: Size, lookahead: Size) -> Bool {
+  position < min(lookahead, @waiting.size)
+    and every ahead in 0..position { @overtaken[@waiting[ahead]] < @max_overtakes }
+}
+
 // Returns the position of a transaction that `is_welcome`, and that may overtake all who are ahead
 // of it: the first of those with the lowest rank. It only looks at the first `lookahead` in line.
 pub fn Line.choose(
@@ -60,12 +66,32 @@ pub fn Line.choose(
   is_welcome: fn(Ticket) -> Bool,
 ) -> Size? {
   claim if result is some(position) {
-    position < @waiting.size
-      and every ahead in 0..position { @overtaken[@waiting[ahead]] < @max_overtakes }
+    @can_reach(position, lookahead) and is_welcome(@waiting[position])
+  }
+
+  claim every other in 0..@waiting.size {
+    if @can_reach(other, lookahead) and is_welcome(@waiting[other]) {
+      result is some(position)
+        and rank_of(@waiting[position]) <= rank_of(@waiting[other])
+        and (position <= other or rank_of(@waiting[position]) < rank_of(@waiting[other]))
+    }
   }
 
   var best: Size? = none, best_rank: u64 = 0
   for position in 0..min(lookahead, @waiting.size) {
+    invariant every ahead in 0..position { @overtaken[@waiting[ahead]] < @max_overtakes }
+    invariant if best is some(found) {
+      found < position and is_welcome(@waiting[found]) and best_rank == rank_of(@waiting[found])
+    }
+
+    invariant every other in 0..position {
+      if is_welcome(@waiting[other]) {
+        best is some(found)
+          and best_rank <= rank_of(@waiting[other])
+          and (found <= other or best_rank < rank_of(@waiting[other]))
+      }
+    }
+
     ticket = @waiting[position]
     rank = rank_of(ticket)
     if (best is none or rank < best_rank) and is_welcome(ticket) {

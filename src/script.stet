@@ -62,6 +62,11 @@ pub spec fn Arrival.is_late_at(self, time: Int) -> Bool {
   @deadline() is some(deadline) and time > deadline
 }
 
+// Whether it has a deadline, and the other has a later one or none.
+pub spec fn Arrival.is_due_before(self, other: Arrival) -> Bool {
+  @deadline() is some(own) and if other.deadline() is some(theirs) { own < theirs } else { true }
+}
+
 pub spec fn total_ticks(steps: [Step]) -> Int {
   steps.sum(step => if step is :work(ticks) { ticks } else { 1 })
 }
