@@ -47,6 +47,8 @@ pub fn Timers.due(self, now: Ticks) -> List<Ticket> {
   spec entries = @by_time.entries()
   for entry in @by_time.iter() {
     invariant tickets.size <= entries.size and _rest.entries() == entries[tickets.size..]
+
+    // The tickets so far are those of the earliest timers, which are all due.
     invariant every index, ticket in tickets {
       ticket == entries[index].key.1 and entries[index].key.0 <= now
     }
