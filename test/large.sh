@@ -26,3 +26,8 @@ ambush() {
 ambush 50000 'set own%d %d; add hot 1'
 ambush 50000 'set k%d 1; set k%d 2'
 ambush 1000 'require hot >= 0; add hot %d; set seen %d'
+
+# Each is due before all who are ahead of it, so every pick looks as far as it may.
+awk 'BEGIN { for (i = 0; i < 100000; i++) print "0 t t" i " within " 900000 - i ": work 1" }' > crowd
+timeout 60 "$PROGRAM" compare crowd --soonest-first --overtakes 4294967295 > out
+expect_equal "soonest first" 100000 "$(first_in_row committed)"
