@@ -28,7 +28,8 @@ Some of what the last one prints, with times in ticks:
 Control ends the rush 15 times sooner. The median shows its price: quick work waits in line too.
 
 `run` and `compare` take `--limit N`, the blocked share's limit in percent (25), `--overtakes N`,
-how often one transaction may be overtaken (20), and `--within N`, which sets deadlines.
+how often one transaction may be overtaken (20), `--within N`, which sets deadlines, and
+`--soonest-first`, which tries the line in order of deadline.
 `compare --from DATABASE` starts from saved records. A script named `-` is standard input. The exit
 code is 1 for a problem with the database, and 2 for one with the script or the options.
 
@@ -83,6 +84,18 @@ The summary then counts the expiries, by type. This is from `compare --within 50
 Tight deadlines clear a pileup by themselves. With `--within 30`, admitting everyone commits more:
 10,701 against 9,873.
 
+### Soonest first
+With `--soonest-first`, each pick from the line tries the soonest deadline first, whether it comes
+from the script or from `--within`. Those with no deadline are tried last, and ties go by arrival.
+The pick still looks only at the 64 earliest arrivals in line, and passes over one that's likely to
+collide. Everything else keeps its order, and admitting everyone is unaffected.
+
+`--overtakes` still holds. Once a transaction has been overtaken that often, nobody passes it,
+however soon their deadline.
+
+Take `rush --students 100 --ticks 150`, and give each housing line `within 15`. Admission control
+lets 37 of those 100 expire, and with `--soonest-first`, 3. Admitting everyone loses none.
+
 ## How it decides
 - **Admit.** The blocked share is the locks held by blocked transactions, out of all locks held.
   While it's over the limit, everyone waits in line, in order of arrival.
@@ -112,6 +125,12 @@ Tight deadlines clear a pileup by themselves. With `--within 30`, admitting ever
 - Work without a deadline never expires. Other work only expires in its deadline's tick or, under
   admission control, while it's in line and can't finish in time.
 - Admission control never admits work whose steps wouldn't fit before its deadline.
+- With `--soonest-first`, of two that could each be admitted next, the one with the later deadline,
+  or with none, never goes first. In a tie, if neither has a deadline, or without the option, the
+  later arrival never goes first. One could be admitted next if it's among the first 64 in line, may
+  overtake all ahead of it, and isn't judged likely to collide, by its type or because it was shed
+  and its rival is still running. That judgment is only tested.
+- Picking from the line only stops when the share is over its limit, or nobody could be admitted.
 - Only `run` writes to the disk.
 
 The proofs stop at the log, which is Stet's `server/wal`, and start from the steps, the deadlines
@@ -127,8 +146,9 @@ and the settings that the engine is given. They don't say that anything ever com
   twice. The faults are also aimed at a tick with several commits, and at checkpoints that are made
   to come early. Checkpoints at their real size, of 4 MiB, are only run without faults. A damaged
   log, two runs at once, and reading during a run and its checkpoint are tested too.
-- `--limit`, `--overtakes` and `--within` reach the engine, in both `run` and `compare`, and only
-  admission control is set to give up early.
+- `--limit`, `--overtakes`, `--within` and `--soonest-first` reach the engine, in both `run` and
+  `compare`, and only admission control is set to give up early or to go by deadline.
+- Without deadlines, `--soonest-first` changes no event of a whole run.
 - The order of expiries in a tick, and that none gets a lock from another that expires with it.
 - The choice of what to shed over the limit, and the rates that a crowd teaches, match what's worked
   out from the script.
@@ -150,3 +170,7 @@ test/crowds.sh, take a second or two to compare.
 Expiring 100,000 transactions, in line or behind one lock, takes under half a second to compare if
 they leave from either end, and up to 4 seconds if they all leave from the middle. That case grows
 with the square of the queue: 300,000 that arrived in one tick took 7 seconds to run.
+
+`--soonest-first` adds no time to the day of 100,000 students. At worst, it asks the forecast 64
+times for a pick: 100,000 transactions of 100 types, each due before all ahead of it, took 6 seconds
+to compare in place of 2, and 23 with the largest `--overtakes`.
