@@ -105,36 +105,44 @@ lets 37 of those 100 expire, and with `--soonest-first`, 3. Admitting everyone l
   arrivals first. So does the latest arrival in a deadlock. They start again from their first step.
 
 ## What's proved
+Admission:
 - Nothing is admitted while the blocked share is over its limit. That share counts just the locks
-  that have been granted, and counts as blocked just those whose holder is in a lock's queue.
+  that have been granted, and counts one as blocked just while its holder waits for another.
 - Nobody is overtaken more than the set number of times, over all of its stays in line.
-- Shedding changes no record, drops the transaction's unsaved writes, and puts it back in a line
-  that's always in order of arrival. No step changes a record until its transaction has done them all.
+- Each pick from the line takes the earliest arrival among the candidates. With `--soonest-first`, it
+  takes the soonest deadline, with no deadline counting as last, and ties going by arrival.
+- Picking goes on until no candidate is left, or the engine finds the share over its limit.
+
+A candidate is among the first 64 in line, may overtake all who are ahead of it, and isn't judged
+likely to collide. That judgment is only tested, and so is holding shed work back until its rival
+stops running. It's also only tested that the engine picks in every tick, and that it never takes a
+share within the limit to be over it. So the proofs don't rule out needless waiting.
+
+Records:
 - A step is only done while its transaction holds its lock, which it keeps until it ends or is shed.
-  A key that's locked for writing has only one holder. So no running transaction has read or written
-  a record that another running one has written.
-- A commit changes the records just as its transaction would if it ran alone at that moment, and
-  its `require` steps would all pass then.
-- A tick that has a commit is printed only after the log has accepted one save for it. That save has
-  just the names of the tick's commits, and changes the records just as their steps would, one
-  transaction at a time. So it has all of their writes, and none from work that was shed, rolled back
-  or expired. Replaying that save has the same effect on the records and the names.
+  So no running transaction has read or written a record that another running one has written.
+- Only a commit changes the records. It changes them just as its transaction would if it ran alone
+  at that moment, and its `require` steps would all pass then.
+- Shed work leaves no writes, and goes back to its original place in line.
+
+Deadlines:
 - Nothing commits after its deadline, and nothing is still in line or running when that tick is over.
-- Expiring changes no record, drops the transaction's unsaved writes, and leaves it with no lock and
-  no place in line or in a lock's queue.
+- Expired work leaves no writes, no locks, and no place in line or in a lock's queue.
 - Work without a deadline never expires. Other work only expires in its deadline's tick or, under
   admission control, while it's in line and can't finish in time.
-- Admission control never admits work whose steps wouldn't fit before its deadline.
-- With `--soonest-first`, of two that could each be admitted next, the one with the later deadline,
-  or with none, never goes first. In a tie, if neither has a deadline, or without the option, the
-  later arrival never goes first. One could be admitted next if it's among the first 64 in line, may
-  overtake all ahead of it, and isn't judged likely to collide, by its type or because it was shed
-  and its rival is still running. That judgment is only tested.
-- Picking from the line only stops when the share is over its limit, or nobody could be admitted.
+- Admission control never admits work whose steps add up to more ticks than it has left.
+
+Saving:
+- A tick's commits are saved together, and the trace shows them only after the log has accepted them.
+- That save has the names and all of the writes of just those commits, as if they had run one at a
+  time. It has nothing from work that was shed, rolled back or expired. Replaying it gives the same
+  records and names.
 - Only `run` writes to the disk.
 
-The proofs stop at the log, which is Stet's `server/wal`, and start from the steps, the deadlines
-and the settings that the engine is given. They don't say that anything ever commits.
+The proofs start from the steps, the deadlines and the settings that the engine is given, and stop
+where a save is handed to the log, which is Stet's `server/wal`. That commits then last is only
+tested. So is the checkpoint, a copy of all records and names that replaces the older saves from time
+to time. The proofs don't say that anything ever commits, or that a step takes the ticks that it should.
 
 ## What's only tested
 - Every transaction ends, and ends once. The values that it reads, and whether it rolls back, match
