@@ -22,6 +22,9 @@
     isn't likely to collide or giving way to a rival, and would break none of the rules above.
 11. Otherwise the earlier arrival of the two goes first: in a tie, if neither has a deadline, or
     without the option.
+12. Whoever is shed for a deadlock is the latest arrival in a ring of waits, and no ring outlasts its
+    tick. A blocked transaction waits for the holders that it can't share the key with. A reader that
+    could share with them waits instead for each writer ahead of it in the queue.
 
 ## Other rules that a user would notice
 - To overtake is to be admitted while an earlier arrival waits in line. Transactions may commit in

@@ -53,17 +53,22 @@ fn Progress.locks(self) -> Map<Text, Bool> {
 
 // Works out who holds which locks from the script and the times of the events. It never reads a
 // load that the engine reports.
-type Observer { running: Map<Int, Progress> = Map() }
+type Observer {
+  running: Map<Int, Progress> = Map(),
+  queue: List<Int> = [],  // those who are blocked, in the order that each key serves them
+}
 
 fn Observer.follow(edit self, event: Event, steps: [Step]) {
+  @queue.retain(ticket => ticket != event.ticket)
   match event.change {
     :arrived | :postponed(_) => {}
     :admitted(_) => @running[event.ticket] = Progress { steps, next_at: event.time }
-    :blocked(_) => {
+    :blocked(key) => {
       edit progress = @running[event.ticket]
       progress.advance_to(event.time - 1)
       expect progress.next_at == event.time and not progress.is_blocked
       progress.is_blocked = true
+      @queue.insert(if progress.locks().has(key) { 0 } else { @queue.size }, event.ticket)
     }
     :unblocked => {
       edit progress = @running[event.ticket]
@@ -104,6 +109,35 @@ fn Progress.awaited_key(self) -> Text? {
   }
 }
 
+fn Progress.waits_to_write(self) -> Bool { @steps[@begun] is :set(_, _) | :add(_, _) | :delete(_) }
+
+// Whom a blocked transaction waits for, by rule 12. It leaves out those who aren't blocked, since
+// they're in no ring.
+fn Observer.awaited_by(self, ticket: Int) -> List<Int> {
+  waiter = @running[ticket]
+  key = waiter.awaited_key() else panic("it's blocked")
+  holders = @queue.filter(other => {
+    writes = @running[other].locks().get(key) else return false
+    other != ticket and (writes or waiter.waits_to_write())
+  })
+
+  if waiter.waits_to_write() or not holders.is_empty() { return holders }
+  ahead = @queue[..(@queue.find(ticket) else panic("it's blocked"))]
+  ahead.filter(other => @running[other].awaited_key() == key and @running[other].waits_to_write())
+}
+
+// Whether its waits lead back to it, through none but earlier arrivals.
+fn Observer.is_latest_in_ring(self, ticket: Int) -> Bool {
+  var reached = Set<Int>(), pending: List<Int> = [ticket]
+  while pending.pop() is some(waiter) {
+    for other in @awaited_by(waiter) {
+      if other <= ticket and reached.add(other) { pending.push(other) }
+    }
+  }
+
+  reached.has(ticket)
+}
+
 // Over the limit, that's the latest arrival that's blocked and holds another up, unless it's the
 // earliest that's running.
 fn Observer.next_to_shed(edit self, time: Int, rules: Policy) -> Int? {
@@ -120,7 +154,7 @@ fn Observer.next_to_shed(edit self, time: Int, rules: Policy) -> Int? {
   none
 }
 
-// Rules 1 and 5, and the choice of what to shed, for one tick.
+// Rules 1, 5 and 12, and the choice of what to shed, for one tick.
 fn Observer.check_tick(edit self, arrivals: [Arrival], happened: [Event], rules: Policy) {
   for event in happened {
     if event.change is :admitted(reported) {
@@ -132,10 +166,13 @@ fn Observer.check_tick(edit self, arrivals: [Arrival], happened: [Event], rules:
     if event.change is :shed(cause) {
       expect @running.keys().min() != event.ticket
       if cause is :overload { expect @next_to_shed(event.time, rules) == event.ticket }
+      if cause is :deadlock { expect @is_latest_in_ring(event.ticket) }
     }
 
     @follow(event, arrivals[event.ticket].steps)
   }
+
+  expect not @queue.any(ticket => @is_latest_in_ring(ticket))
 }
 
 // Rules 2 and 3. Overtakes are counted by the original order of arrival, over all stays in line.
