@@ -50,6 +50,8 @@
   two transactions share counts as two locks. The mean share is weighted by how long each is held.
 - Waiters for a lock are served in order, except that a reader who starts to write goes first.
 - Each pick from the line considers only the 64 earliest arrivals that are then in it.
+- A deadlock is broken as soon as it closes. Of the rings through a reader that has several writers
+  ahead of it, the one through the first of them is taken first.
 - The earliest arrival that's running is never shed. Shed work stays in line while the rival that it
   was blocked behind is running, however soon its deadline.
 - Each run learns from scratch, and takes an unknown pair of types to collide once in 8 meetings. So

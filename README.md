@@ -104,6 +104,10 @@ lets 37 of those 100 expire, and with `--soonest-first`, 3. Admitting everyone l
 - **Shed.** Over the limit, blocked transactions that hold others up go back in line, the latest
   arrivals first. So does the latest arrival in a deadlock. They start again from their first step.
 
+A blocked transaction waits for the holders that it can't share the key with. A reader that could
+share with them waits instead for each writer ahead of it in the queue. A deadlock is a ring of such
+waits. Its latest arrival is shed, even one that holds no lock, until no ring is left.
+
 ## What's proved
 Admission:
 - Nothing is admitted while the blocked share is over its limit. That share counts just the locks
@@ -160,8 +164,10 @@ to time. The proofs don't say that anything ever commits, or that a step takes t
 - The order of expiries in a tick, and that none gets a lock from another that expires with it.
 - The choice of what to shed over the limit, and the rates that a crowd teaches, match what's worked
   out from the script.
-- Reading scripts and putting them in order of arrival, skipping what has committed, finding
-  deadlocks, and the tables' numbers.
+- Whoever is shed for a deadlock is the latest arrival in a ring of waits, and no ring outlasts its
+  tick. The waits in generated rushes are worked out afresh from the script.
+- Reading scripts and putting them in order of arrival, skipping what has committed, and the tables'
+  numbers.
 
 ## What's checked at run time
 A run panics if work is left with nothing able to move, if a blocked transaction asks for another

@@ -315,12 +315,18 @@ pub fn Locks.latest_obstructor(edit self) -> Ticket? {
 // A blocked transaction's rivals are the holders and the earlier waiters that its request conflicts
 // with. Returns the first of them.
 pub fn Locks.first_rival(self, ticket: Ticket) -> Ticket? {
+  if @writer_ahead_of(ticket) is some(writer) { return writer }
+  (key, _) = try @owners.get(ticket)?.awaited
+  holders = @by_key[key].holders
+  holders.key_at(if holders.key_at(0) == ticket { 1 } else { 0 })
+}
+
+// A reader that could join the holders only waits because a writer is at the front of the queue.
+// Returns that writer, or none if this isn't such a reader.
+fn Locks.writer_ahead_of(self, ticket: Ticket) -> Ticket? {
   (key, mode) = try @owners.get(ticket)?.awaited
   lock = @by_key[key]
-
-  // A reader that could join the holders only waits because a writer is at the front.
-  if not conflicts(lock.mode, mode) { return lock.waiters[0].ticket }
-  lock.holders.key_at(if lock.holders.key_at(0) == ticket { 1 } else { 0 })
+  if conflicts(lock.mode, mode) { none } else { lock.waiters[0].ticket }
 }
 
 pub data Rival { ticket: Ticket, stands_for: Size }
@@ -363,11 +369,15 @@ fn sample(size: Size, most: Size, seed: Int, visit: fn(Size, Size)) {
   }
 }
 
-// Returns the transactions in a deadlock that this one is part of, if there is one.
-//
-// The search follows only a lock's holders, and not its earlier waiters, since those are waiting
-// for the same holders.
+// Returns those in a ring of waits that this transaction is part of, if there is one.
 pub fn Locks.find_deadlock(self, ticket: Ticket) -> List<Ticket>? {
+  holders = try @ring_of_holders(ticket)
+  holders + holders.filter_map(holder => @writer_ahead_of(holder))
+}
+
+// Finds a ring in which each waits for a key that the next one holds. A reader that could share the
+// key waits for its holders by way of a writer, who is left out here.
+fn Locks.ring_of_holders(self, ticket: Ticket) -> List<Ticket>? {
   // These two shortcuts keep a long chain of waiters, or a crowd of readers, from being searched.
   if not @is_obstructing(ticket) { return none }
   if @fellow_upgrader(ticket) is some(other) { return [other, ticket] }

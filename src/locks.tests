@@ -85,7 +85,8 @@ test "a deadlock is found through a waiter that's ahead in the queue" {
   var locks = Locks.new()
   expect locks.acquire(0, "a", :shared) and locks.acquire(1, "b", :exclusive)
   expect not locks.acquire(2, "a", :exclusive) and not locks.acquire(1, "a", :shared)
-  expect not locks.acquire(0, "b", :shared) and locks.find_deadlock(0) is not none
+  expect not locks.acquire(0, "b", :shared)
+  expect locks.find_deadlock(0) is some(ring) and ring.sorted() == [0, 1, 2]
 }
 
 test "only a blocked transaction that others wait for is obstructing" {
