@@ -1087,3 +1087,33 @@ test "a writer in the queue isn't shed if the reader behind it arrived later" wi
 
   expect_output("run db - --trace", input, expected)
 }
+
+test "a lone CR ends a line, in every command" with scenarios {
+  expected = """
+    committed                        3
+    rolled back                      0
+    all ended by tick                3
+    mean wait in line              0.0
+    mean wait for locks            0.0
+    mean time from arrival to end  1.0
+      median                         1
+      95th percentile                1
+      longest                        1
+    mean blocked share, %          0.0
+    postponed on arrival             0
+    shed for overload                0
+    shed for deadlock                0
+
+    """
+
+  with_tool(() => {
+    write_file("day.txt", "# arrivals\r0 a x: set k v\r1 a y: set j w\r\n\r2 a z: add n 4\n")
+    expect run_command("check day.txt") == CommandResult { stdout: "3 transactions\n" }
+    expect row(run_command("compare day.txt").stdout, "committed") == [3.0, 3.0]
+    expect run_command("run db day.txt")
+      == CommandResult { stdout: expected, stderr: creation_notice }
+    expect run_command("show db") == CommandResult { stdout: "j w\nk v\nn 4\n" }
+    expect run_command("check -", input: "# arrivals\r\n0 a x: set k v\r\r1 a y: work 0\n")
+      == CommandResult { exit_code: 2, stderr: "pileup: line 4: work takes at least 1 tick\n" }
+  })
+}
