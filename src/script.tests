@@ -67,3 +67,39 @@ test "`within` takes just one number, which has to be in range" {
     expect problem_in("{heading}: work 1") == (1, :bad_heading)
   }
 }
+
+table LineEnd | spelling: Str {
+  lf          | "\n"
+  cr_lf       | "\r\n"
+  cr          | "\r"
+}
+
+type LineKind = empty | spaces | comment | transaction | mistake
+
+test "each line stands alone and keeps its number, however it ends" (
+  lines: List<(LineKind, LineEnd)>,
+  last_is_ended: Bool,
+) {
+  var text = "", transactions = List<Text>(), first_mistake: Int? = none
+  for index, (kind, end) in lines {
+    line = match kind {
+      :empty => ""
+      :spaces => " \t"
+      :comment => "# 0 t hidden: work 1"
+      :transaction => "0 t t{index}: set k two words"
+      :mistake => "0 t t{index}: work 0"
+    }
+
+    // An LF that comes straight after a CR is part of the same line end.
+    if kind is :empty and end is :lf and text.ends_with("\r") { text.add("\n") }
+    text.add(line)
+    if last_is_ended or index < lines.size - 1 { text.add(end.spelling) }
+    if kind is :transaction { transactions.push(line) }
+    if kind is :mistake { first_mistake = first_mistake else (index + 1) }
+  }
+
+  match first_mistake {
+    some(line_number) => expect problem_in(text) == (line_number, :bad_work)
+    none => expect parse(text).map(arrival => arrival.line()) == transactions
+  }
+}
