@@ -25,6 +25,7 @@
 12. Whoever is shed for a deadlock is the latest arrival in a ring of waits, and no ring outlasts its
     tick. A blocked transaction waits for the holders that it can't share the key with. A reader that
     could share with them waits instead for each writer ahead of it in the queue.
+13. A script means the same with any of the three line ends: LF, CR LF and a lone CR.
 
 ## Other rules that a user would notice
 - To overtake is to be admitted while an earlier arrival waits in line. Transactions may commit in
@@ -34,6 +35,8 @@
 - `--within` doesn't cover a line whose own deadline is past the clock's last tick. That one has no
   deadline, so `--soonest-first` tries it after one whose deadline is the last tick.
 - A script's lines may be in any order. Arrivals at the same tick keep the script's order.
+- CR LF is one line end when an error gives a line number. A script can't put a CR in a value, but a
+  saved record that has one keeps it.
 - In a tick, arrivals join the line, running transactions take their steps, those that are due
   expire, whoever that unblocks takes a step, overload is shed, and then the line is admitted, one
   at a time. Any number may run at once: only locks make them wait.

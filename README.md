@@ -43,7 +43,8 @@ Two warnings:
   can't be told from a crash, so make sure that a copy of a database has finished.
 
 ## Scripts
-Each line is `TIME TYPE NAME: STEP; STEP; ...`, or a comment that begins with `#`.
+Each line is `TIME TYPE NAME: STEP; STEP; ...`, or a comment that begins with `#`. Lines end with
+LF, CR LF or a lone CR, in any mix.
 
     0 housing ann: add hall/elm 1; require hall/elm <= 2; work 6; set room/ann Elm 12
 
@@ -166,8 +167,8 @@ to time. The proofs don't say that anything ever commits, or that a step takes t
   out from the script.
 - Whoever is shed for a deadlock is the latest arrival in a ring of waits, and no ring outlasts its
   tick. The waits in generated rushes are worked out afresh from the script.
-- Reading scripts and putting them in order of arrival, skipping what has committed, and the tables'
-  numbers.
+- Reading scripts, with any of the three line ends, and putting them in order of arrival.
+- Skipping what has committed, and the tables' numbers.
 
 ## What's checked at run time
 A run panics if work is left with nothing able to move, if a blocked transaction asks for another

@@ -93,7 +93,7 @@ pub data InvalidLine { line_number: Int, problem: Problem }
 // Returns the arrivals by time. Those at the same time keep the script's order.
 pub fn parse(text: Str) -> List<Arrival> {
   var arrivals = List<Arrival>(), names = Set<Text>()
-  for index, line in text.trim_prefix("\u{feff}").lines() {
+  for index, line in lines_of(text.trim_prefix("\u{feff}")) {
     if line.is_blank() or line.trim().starts_with("#") { continue }
     arrival = parse_arrival(line) catch problem {
       fail InvalidLine { line_number: index + 1, problem }
@@ -109,6 +109,9 @@ pub fn parse(text: Str) -> List<Arrival> {
   arrivals.sort_by_int(arrival => arrival.time)
   arrivals
 }
+
+// A line ends with LF, CR LF or a lone CR. `Str.lines` only knows the first two.
+fn lines_of(text: Str) -> List<Str> { text.lines().flat_map(part => part.split('\r').list()) }
 
 fn parse_arrival(line: Str) -> Arrival {
   (heading, some(body)) = line.cut(':') else fail Problem.bad_heading
