@@ -655,7 +655,7 @@ test "shed work that expires no longer holds the line back" with scenarios {
     shed for deadlock                1
 
     types that collide      per 100 meetings
-    advising with advising              33.3
+    advising with advising              22.2
 
     """
 
@@ -693,7 +693,7 @@ test "compare has a row for each type that expired in either column" with scenar
     committed by tick 7                            2               1
 
     types that collide      per 100 meetings
-    advising with advising              33.3
+    advising with advising              22.2
 
     """
 
@@ -1115,5 +1115,94 @@ test "a lone CR ends a line, in every command" with scenarios {
     expect run_command("show db") == CommandResult { stdout: "j w\nk v\nn 4\n" }
     expect run_command("check -", input: "# arrivals\r\n0 a x: set k v\r\r1 a y: work 0\n")
       == CommandResult { exit_code: 2, stderr: "pileup: line 4: work takes at least 1 tick\n" }
+  })
+}
+
+test "two that wait for each other collide once, and one that's only queued isn't shed"
+    with scenarios {
+  input = """
+    0 t ann: set hall 0; work 3; set room 1
+    0 t bo: set room 2; work 1; read hall
+    0 t cy: work 1; set hall 1
+    """
+
+  expected = """
+    0 ann arrived (t)
+    0 bo arrived (t)
+    0 cy arrived (t)
+    0 ann admitted (0 of 0 locks blocked)
+    0 bo admitted (0 of 1 locks blocked)
+    0 cy admitted (0 of 2 locks blocked)
+    1 cy blocked on hall
+    2 bo blocked on hall
+    4 ann blocked on room
+    4 bo shed (deadlock)
+    4 ann unblocked
+    5 ann committed
+    5 cy unblocked
+    5 bo admitted (0 of 1 locks blocked)
+    6 cy committed
+    8 bo committed (read hall = 1)
+    committed                         3
+    rolled back                       0
+    all ended by tick                 8
+    mean wait in line               0.3
+    mean wait for locks             2.0
+    mean time from arrival to end   6.3
+      median                          6
+      95th percentile                 8
+      longest                         8
+    mean blocked share, %          13.3
+    postponed on arrival              0
+    shed for overload                 0
+    shed for deadlock                 1
+
+    types that collide  per 100 meetings
+    t with t                        33.3
+
+    """
+
+  expect_output("run db - --trace", input, expected)
+}
+
+// The types meet once in each round. In every second round, b takes these steps.
+fn rounds(count: Int, steps: Str) -> Text {
+  var text = ""
+  for round in 0..count {
+    text.add("{100 * round} a a{round}: set x 1; set y 1\n")
+    text.add("{100 * round} b b{round}: {if round % 2 == 0 { steps } else { "set z 1" }}\n")
+  }
+
+  text
+}
+
+test "types that deadlock in five of their meetings have five collisions" with scenarios {
+  expected = """
+    committed                       20
+    rolled back                      0
+    all ended by tick              902
+    mean wait in line              0.3
+    mean wait for locks            0.0
+    mean time from arrival to end  2.3
+      median                         2
+      95th percentile                4
+      longest                        4
+    mean blocked share, %          0.0
+    postponed on arrival             0
+    shed for overload                0
+    shed for deadlock                5
+
+    types that collide  per 100 meetings
+    a with b                        33.3
+
+    """
+
+  expect_output("run db -", rounds(10, "set y 1; set x 1"), expected)
+}
+
+test "types that deadlock collide as often as types that only wait" with scenarios {
+  input = rounds(1000, each("set y 1; set x 1", "set x 1; set y 1"))
+  with_tool(() => {
+    expect row(run_command("compare -", input: input).stdout, "a with b") == [46.9]
   })
 }
