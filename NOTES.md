@@ -26,6 +26,8 @@
     tick. A blocked transaction waits for the holders that it can't share the key with. A reader that
     could share with them waits instead for each writer ahead of it in the queue.
 13. A script means the same with any of the three line ends: LF, CR LF and a lone CR.
+14. A meeting counts as one collision at most, even if each of the two waits for the other. One that
+    starts again meets everyone afresh.
 
 ## Other rules that a user would notice
 - To overtake is to be admitted while an earlier arrival waits in line. Transactions may commit in

@@ -302,6 +302,52 @@ test "soonest first changes nothing without deadlines, or without overtakes" (
     == history_of(arrivals, rules)
 }
 
+type CrowdSize = Int where 0 <= it <= 100
+
+// Rule 14. Each transaction of the rush has a type of its own, so its collisions can be told apart.
+// A trusted crowd shares their keys, so that some waits are only sampled.
+test "no two types have more collisions than meetings" (seed: Int, crowd_size: CrowdSize) {
+  (calm, crowd) =
+    (List.filled(200, (0, Step.work(1))), List.filled(crowd_size, (50, Step.read("k0"))))
+  var arrivals = (calm + crowd).map(((time, step)) => {
+    Arrival { time, kind: "crowd", name: "", steps: [step, :work(20)] }
+  })
+
+  for arrival in random_rush(seed).first_items(8) {
+    arrivals.push(Arrival {
+      ..arrival,
+      time: 49,
+      kind: arrival.name,
+      steps: [Step.work(2)] + arrival.steps,
+    })
+  }
+
+  arrivals.sort_by_int(arrival => arrival.time)
+  var engine = Engine.new(Policy { limit: 100, avoids_collisions: true }, arrivals, Map())
+  var running = Set<Int>(), meetings = Map<(Text, Text), Int>()
+  while engine.tick() is some(happened) {
+    for event in happened {
+      if event.change is :shed(_) | :committed(_, _) | :rolled_back(_, _) {
+        running.swap_remove(event.ticket)
+      }
+
+      if event.change is not :admitted(_) { continue }
+      for other in running {
+        kinds = [event.ticket, other].map(ticket => arrivals[ticket].kind).sorted()
+        meetings.increment((kinds[0], kinds[1]))
+      }
+
+      running.add(event.ticket)
+    }
+  }
+
+  // This is the rate of a pair that collided every time, with the 1 in 8 that it starts from.
+  for lesson in engine.forecast.lessons() {
+    count = F64(meetings[(lesson.first, lesson.second)])
+    expect lesson.rate <= (count + 1.0) / (count + 8.0) + 1e-9
+  }
+}
+
 fn history_of(arrivals: [Arrival], rules: Policy) -> List<Event> {
   var engine = Engine.new(rules, arrivals, Map()), history = List<Event>()
   while engine.tick() is some(happened) { history.append(happened) }

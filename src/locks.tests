@@ -1,3 +1,5 @@
+import random
+
 fn Locks.all_rivals(self, ticket: Ticket) -> List<Ticket> {
   @sample_rivals(ticket, 9).map(rival => rival.ticket)
 }
@@ -178,5 +180,40 @@ test "a deadlock is found exactly when somebody could never finish" (
     expect locks.rules_out_deadlock(ticket, 99) != rest.is_blocked(ticket)
     expect not (locks.rules_out_deadlock(ticket, 3) and rest.is_blocked(ticket))
     if rest.is_blocked(ticket) { _ = locks.release(ticket) }
+  }
+}
+
+// Each waiter names all that it waits behind, but for those that it has already collided with.
+test "two that keep running are rivals once, whichever waits first" (seed: Int) {
+  var rng = random.new(seed), locks = Locks.new(), collided = Set<(Ticket, Ticket)>()
+  var granted = List<Grant>(), waiting = List<Grant>()
+  for _ in 0..300 {
+    ticket = rng.below(5)
+    if rng.below(6) == 0 {
+      unblocked = locks.release(ticket)
+      granted.retain(grant => grant.ticket != ticket)
+      granted.extend(waiting.filter(grant => unblocked.has(grant.ticket)))
+      waiting.retain(grant => grant.ticket != ticket and not unblocked.has(grant.ticket))
+      collided.retain(pair => pair.0 != ticket and pair.1 != ticket)
+    }
+
+    if locks.is_blocked(ticket) { continue }
+    grant = Grant { ticket, key: FewKeys.all[rng.below(3)], mode: Mode.all[rng.below(3) / 2] }
+    if locks.acquire(ticket, grant.key.name, grant.mode) {
+      granted.push(grant)
+      continue
+    }
+
+    is_holder = granted.any(other => other.ticket == ticket and other.key == grant.key)
+    var rivals = List<Ticket>()
+    for other in granted + waiting.filter(_ => not is_holder) {
+      if other.ticket == ticket or other.key != grant.key { continue }
+      if other.mode is :shared and grant.mode is :shared { continue }
+      pair = (min(ticket, other.ticket), max(ticket, other.ticket))
+      if collided.add(pair) { rivals.push(other.ticket) }
+    }
+
+    expect locks.all_rivals(ticket).sorted() == rivals.sorted()
+    waiting.push(grant)
   }
 }
