@@ -1,14 +1,16 @@
 # Notes
 
 ## Open questions about the spec
-- **May a sooner deadline pass someone who has been overtaken the set number of times?** Here it
-  may not, since SPEC.md sets that limit and `--soonest-first` doesn't lift it. So urgent work can
-  still expire behind work that's in no hurry, unless `--overtakes` is raised.
+- **May a crowd's collisions still be estimated?** A wait behind more than 16 holders or waiters is
+  judged by a sample, since the rates are to be "worked out as now". So in a crowd, rule 14 holds for
+  a pair of types as a whole, which never has more collisions than meetings. A single wait's count
+  can be too high or too low.
 
 ## Rules that must always hold
 1. Nothing is admitted while the share of locks held by blocked transactions is over its limit.
    That includes work that was shed.
-2. Nobody is overtaken more than the set number of times, over all of its stays in line.
+2. Nobody is overtaken more than the set number of times, over all of its stays in line. A sooner
+   deadline never passes someone who has been overtaken that often.
 3. Work that is shed leaves no writes behind, and keeps its original place in line.
 4. A commit that was reported survives a crash, and no transaction is ever saved in part or twice.
 5. Transactions don't see or spoil each other's unfinished work: the outcome is the same as if they
@@ -61,6 +63,8 @@
   was blocked behind is running, however soon its deadline.
 - Each run learns from scratch, and takes an unknown pair of types to collide once in 8 meetings. So
   even harmless work starts nine at a time, and a type should be shared by many transactions.
+- A transaction collides with those that it can't share the key with when it blocks: the holders, and
+  the waiters ahead of it. One that only asks to write the key later isn't counted for that wait.
 - The table of types that collide shows the forecast at the end of the run, and isn't a count. It
   favors recent work and includes those 8 meetings, so a pair that always collides stays short
   of 100.

@@ -101,7 +101,8 @@ lets 37 of those 100 expire, and with `--soonest-first`, 3. Admitting everyone l
 - **Admit.** The blocked share is the locks held by blocked transactions, out of all locks held.
   While it's over the limit, everyone waits in line, in order of arrival.
 - **Postpone.** For each pair of types, the engine learns how often two that run together collide.
-  A transaction that should expect more than one collision waits, and others may overtake it.
+  A meeting counts as one collision at most, even if each waits for the other. A transaction that
+  should expect more than one collision waits, and others may overtake it.
 - **Shed.** Over the limit, blocked transactions that hold others up go back in line, the latest
   arrivals first. So does the latest arrival in a deadlock. They start again from their first step.
 
@@ -167,6 +168,8 @@ to time. The proofs don't say that anything ever commits, or that a step takes t
   out from the script.
 - Whoever is shed for a deadlock is the latest arrival in a ring of waits, and no ring outlasts its
   tick. The waits in generated rushes are worked out afresh from the script.
+- Two that meet are counted as colliding once, whichever waits first, and two types never have more
+  collisions than meetings. Behind more than 16 holders or waiters, the count comes from a sample.
 - Reading scripts, with any of the three line ends, and putting them in order of arrival.
 - Skipping what has committed, and the tables' numbers.
 

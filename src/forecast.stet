@@ -1,7 +1,7 @@
 // Learns which transaction types collide, and says how many collisions an admission would bring.
 //
 // Two transactions meet if they run at the same time, and collide if one waits behind the other for
-// a lock. Each pair of types has a rate of collisions per meeting.
+// a lock, or each behind the other. Each pair of types has a rate of collisions per meeting.
 
 // A new pair starts as if it had collided once in this many meetings. So a rush of unknown work is
 // let in a few at a time, and faster as it proves harmless.
@@ -17,6 +17,16 @@ type History {
   // A crowd collides long before its meetings end. Until then its collisions are kept here, or they
   // would be halved away first, and the crowd would seem harmless.
   open_collisions: F64 = 0.0,
+  // The meetings that are over, less all collisions so far. It's never halved.
+  spare_meetings: Int = 0,
+}
+
+// A sample of a crowd can stand for more of a type than there are. So this counts no more
+// collisions than the pair has had meetings.
+fn History.collide(edit self, count: Size, open_meetings: Int) {
+  counted = min(count, @spare_meetings + open_meetings)
+  @spare_meetings -= counted
+  @open_collisions += F64(counted)
 }
 
 // Counts some of the open meetings as over, along with their share of the open collisions.
@@ -25,6 +35,7 @@ fn History.end_meetings(edit self, ended: Int, open_meetings: Int) {
   @open_collisions -= share
   @collisions += share
   @meetings += F64(ended)
+  @spare_meetings += ended
   while @collisions >= memory {
     (@meetings, @collisions) = (@meetings / 2.0, @collisions / 2.0)
   }
@@ -70,7 +81,8 @@ pub fn Forecast.note_stop(edit self, kind: Str) {
 }
 
 pub fn Forecast.note_collisions(edit self, waiter: Str, rival: Str, count: Size) {
-  history_of(edit @histories, waiter, rival).open_collisions += F64(count)
+  open_meetings = @open_meetings(waiter, rival)
+  history_of(edit @histories, waiter, rival).collide(count, open_meetings)
 }
 
 // How many pairs of these types are running.

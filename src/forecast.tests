@@ -55,3 +55,11 @@ test "collisions hold a trusted type back before anyone in them has ended" {
 
   expect known.is_risky("t")
 }
+
+test "one of a rare type that's sampled for a crowd is still one collision" {
+  var known = Forecast.new()
+  for kind in ["rare", "writer"] { known.note_start(kind) }
+  known.note_collisions("writer", "rare", 60)
+  for kind in ["rare", "writer"] { known.note_stop(kind) }
+  expect known.lessons() == [Lesson { first: "rare", second: "writer", rate: 2.0 / 9.0 }]
+}

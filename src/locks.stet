@@ -60,6 +60,8 @@ type Owner {
   keys: Set<Text> = Set(),
   awaited: (Text, Mode)? = none,
   rank: Int = 0,  // ranks rise along a lock's queue, so a waiter can be found without a scan
+  // For each key that it read and then asked to write, how many waits had begun by then.
+  upgrades: Map<Text, Int> = Map(),
 }
 
 fn Owner.note_grant(edit self, key: Str, edit load: Load) {
@@ -140,7 +142,12 @@ pub fn Locks.acquire(edit self, ticket: Ticket, key: Str, mode: Mode) -> Bool {
   edit owner = @owners.get_or_insert(ticket, Owner {})
   if owner.awaited is not none { panic("a blocked transaction takes no steps") }
 
-  is_granted = @by_key.get_or_insert(key, Lock {}).request(Request { ticket, mode })
+  edit lock = @by_key.get_or_insert(key, Lock {})
+  if mode is :exclusive and lock.mode is :shared and lock.holders.has(ticket) {
+    owner.upgrades[key] = @waits
+  }
+
+  is_granted = lock.request(Request { ticket, mode })
   if is_granted {
     owner.note_grant(key, edit @load)
   } else {
@@ -155,7 +162,8 @@ pub fn Locks.acquire(edit self, ticket: Ticket, key: Str, mode: Mode) -> Bool {
   is_granted
 }
 
-// The waiter has just joined the key's queue, at one end or the other.
+// The waiter has just joined the key's queue, at one end or the other. Its rank is the number of
+// its wait, which is negated at the front.
 fn Locks.assign_rank(edit self, waiter: Ticket, key: Str) {
   @waits += 1
   @owners[waiter].rank = if @by_key[key].waiters[0].ticket == waiter { -@waits } else { @waits }
@@ -331,8 +339,9 @@ fn Locks.writer_ahead_of(self, ticket: Ticket) -> Ticket? {
 
 pub data Rival { ticket: Ticket, stands_for: Size }
 
-// Returns the rivals of a transaction that has just blocked. So that a pileup doesn't make every
-// wait slow, it looks at no more than `most` holders and `most` waiters, who stand for the rest.
+// Returns the rivals of a transaction that has just blocked, except those that have already had it
+// as theirs. So that a pileup doesn't make every wait slow, it looks at no more than `most` holders
+// and `most` waiters, who stand for the rest.
 pub fn Locks.sample_rivals(self, ticket: Ticket, most: Size) -> List<Rival> {
   (key, mode) = @owners.get(ticket)?.awaited else return []
   lock = @by_key[key]
@@ -340,7 +349,9 @@ pub fn Locks.sample_rivals(self, ticket: Ticket, most: Size) -> List<Rival> {
   if conflicts(lock.mode, mode) {
     sample(lock.holders.size, most, ticket, (position, stands_for) => {
       holder = lock.holders.key_at(position)
-      if holder != ticket { rivals.push(Rival { ticket: holder, stands_for }) }
+      if holder != ticket and not @blocked_behind(holder, ticket) {
+        rivals.push(Rival { ticket: holder, stands_for })
+      }
     })
   }
 
@@ -355,6 +366,21 @@ pub fn Locks.sample_rivals(self, ticket: Ticket, most: Size) -> List<Rival> {
   })
 
   rivals
+}
+
+// Whether the waiter is blocked, and `rival`, which has taken a step since, was a rival when it
+// blocked. No wait is granted while a rival is running, so their earlier waits needn't be kept.
+fn Locks.blocked_behind(self, waiter: Ticket, rival: Ticket) -> Bool {
+  (key, mode) = @owners[waiter].awaited else return false
+  lock = @by_key[key]
+  if not (lock.holders.has(rival) and conflicts(lock.mode, mode)) { return false }
+
+  // A reader's rivals don't include a holder that only asked to write after the reader blocked.
+  if mode is :shared and @owners[rival].upgrades.get(key) is some(waits) {
+    return waits < @owners[waiter].rank.abs()
+  }
+
+  true
 }
 
 // Cuts 0..size into at most `most` parts, and passes on a position in each, with the part's size.
