@@ -4,6 +4,7 @@ import random
 import sorted { SortedSet }
 import ./script { Ticket }
 import ./search { count_ahead }
+import ./shortlists { Shortlists }
 
 pub type Mode = shared | exclusive
 
@@ -23,6 +24,10 @@ spec fn Lock.places_of(self, ticket: Ticket) -> Int {
 fn Lock.has_room_for(self, request: Request) -> Bool {
   others = @holders.size - if @holders.has(request.ticket) { 1 } else { 0 }
   others == 0 or not conflicts(@mode, request.mode)
+}
+
+fn Lock.is_wanted_from(self, holder: Ticket) -> Bool {
+  @waiters.any(waiter => waiter.ticket != holder)
 }
 
 fn Lock.grant(edit self, request: Request) {
@@ -58,6 +63,7 @@ fn Lock.grant_next(edit self) -> Ticket? {
 // What one transaction holds, and what it's blocked on.
 type Owner {
   keys: Set<Text> = Set(),
+  shortlisted: Size = 0,  // how many of those it held when it last blocked
   awaited: (Text, Mode)? = none,
   rank: Int = 0,  // ranks rise along a lock's queue, so a waiter can be found without a scan
   // For each key that it read and then asked to write, how many waits had begun by then.
@@ -80,10 +86,13 @@ pub data Load { held: Int = 0, blocked: Int = 0 }
 
 pub type Locks {
   by_key: Map<Text, Lock> = Map(),
-  contested: Set<Text> = Set(),  // the keys that have waiters
-  // Everyone who is obstructing is among these, so finding them takes no search of the whole table.
-  suspects: SortedSet<Ticket> = SortedSet(),
-  cleared: Set<Ticket> = Set(),  // those who are blocked, and no longer suspects
+  // For each blocked transaction, the keys that it holds and that another waits for.
+  wanted_keys: Shortlists<Ticket, Text> = Shortlists.new(),
+  // For each shared key, its holders that are blocked.
+  blocked_readers: Shortlists<Text, Ticket> = Shortlists.new(),
+  // Everyone who is obstructing is among these, or else holds the key that's paired with a later
+  // one. So finding the latest takes no search of the whole table, or of a crowd of readers.
+  suspects: SortedSet<(Ticket, Text)> = SortedSet(),
   owners: Map<Ticket, Owner> = Map(),
   waits: Int = 0,  // how many have begun
   pub readonly load: Load = Load {},
@@ -169,19 +178,44 @@ fn Locks.assign_rank(edit self, waiter: Ticket, key: Str) {
   @owners[waiter].rank = if @by_key[key].waiters[0].ticket == waiter { -@waits } else { @waits }
 }
 
-// A transaction only starts to obstruct when it blocks, or when a key that it holds gets its first
-// other waiter. That's the second in the queue, if the holder waits there itself.
+// A transaction only starts to obstruct when it blocks, or when a key that it holds gets a waiter.
 fn Locks.note_contest(edit self, waiter: Ticket, key: Str) {
-  @contested.add(key)
-  _ = @suspects.add(waiter)
-  if @by_key[key].waiters.size > 2 { return }
+  @wanted_keys.restore(key)
+  @blocked_readers.restore(waiter)
 
-  // Waiters that keep expiring can each be the first, so this searches the smaller of the two sets.
-  holders = @by_key[key].holders
-  smaller = if holders.size <= @cleared.size { holders } else { @cleared }
-  for ticket in smaller.keys() {
-    if holders.has(ticket) and @cleared.swap_remove(ticket) { _ = @suspects.add(ticket) }
+  keys = @owners[waiter].keys
+  for position in @owners[waiter].shortlisted..keys.size {
+    held = keys.key_at(position)
+    @wanted_keys.add(waiter, held)
+    if @by_key[held].mode is :shared { @blocked_readers.add(held, waiter) }
   }
+
+  count = keys.size
+  @owners[waiter].shortlisted = count
+  if count > 0 { _ = @suspects.add((waiter, key)) }
+
+  // A holder's first other waiter is the second in the queue, if the holder waits there itself.
+  if @by_key[key].waiters.size <= 2 { @suspect_holder_of(key) }
+}
+
+// Makes a suspect of the latest arrival that obstructs by holding this key.
+fn Locks.suspect_holder_of(edit self, key: Str) {
+  if not @by_key.has(key) { return }
+
+  // It takes two, since the latest may be the key's only waiter.
+  holders = @blocked_holders(key, 2)
+  holder = holders.first_where(holder => @by_key[key].is_wanted_from(holder)) else return
+  _ = @suspects.add((holder, key))
+}
+
+// Up to `most` of the key's holders that are blocked, the latest arrivals first.
+fn Locks.blocked_holders(edit self, key: Str, most: Int) -> List<Ticket> {
+  lock = @by_key[key]
+  if lock.mode is :exclusive {
+    return lock.holders.keys().filter(holder => @is_blocked(holder))
+  }
+
+  @blocked_readers.find(key, most, reader => @owners[reader].awaited is not none)
 }
 
 // Gives up all that the transaction holds or waits for, and returns those whom that unblocks.
@@ -198,6 +232,12 @@ pub fn Locks.release(edit self, ticket: Ticket) -> List<Ticket> {
   owner = @owners.swap_remove(ticket) else return unblocked
   @load.held -= owner.keys.size
   remove_holder(edit @by_key, ticket, owner.keys)
+  for position in 0..owner.shortlisted {
+    held = owner.keys.key_at(position)
+    @wanted_keys.remove(ticket, held)
+    @blocked_readers.remove(held, ticket)
+  }
+
   for key in owner.keys { @pass_on(key, edit unblocked) }
   unblocked
 }
@@ -259,7 +299,6 @@ fn Locks.leave_queue(edit self, ticket: Ticket) -> Text? {
   edit owner = @owners.get(ticket) else return none
   (key, _) = try owner.awaited.take()
   @load.blocked -= owner.keys.size
-  @cleared.swap_remove(ticket)
 
   rank = owner.rank
   edit waiters = @by_key[key].waiters
@@ -277,7 +316,6 @@ fn Locks.pass_on(edit self, key: Str, edit unblocked: List<Ticket>) {
   }
 
   while @grant_next(key) is some(ticket) { unblocked.push(ticket) }
-  if @by_key[key].waiters.is_empty() { @contested.swap_remove(key) }
   if @by_key[key].holders.is_empty() { @by_key.swap_remove(key) }
 }
 
@@ -292,7 +330,6 @@ fn Locks.grant_next(edit self, key: Str) -> Ticket? {
 
   ticket = try @by_key[key].grant_next()
   @owners[ticket].note_grant(key, edit @load)
-  @cleared.swap_remove(ticket)
   ticket
 }
 
@@ -301,22 +338,27 @@ pub fn Locks.is_blocked(self, ticket: Ticket) -> Bool {
 }
 
 // Whether the transaction is blocked, and yet holds a lock that another is waiting for.
-pub fn Locks.is_obstructing(self, ticket: Ticket) -> Bool {
-  if not @is_blocked(ticket) { return false }
+fn Locks.is_obstructing(edit self, ticket: Ticket) -> Bool {
+  @is_blocked(ticket) and not keys_wanted_from(ticket, 1, edit @wanted_keys, @by_key).is_empty()
+}
 
-  // Such a key is in both sets, so it's enough to search the smaller.
-  held = @owners[ticket].keys
-  keys = if held.size <= @contested.size { held } else { @contested }
-  keys.any(key => held.has(key) and @by_key[key].waiters.any(waiter => waiter.ticket != ticket))
+// Up to `most` of a blocked transaction's keys that another is waiting for.
+fn keys_wanted_from(
+  holder: Ticket,
+  most: Int,
+  edit wanted_keys: Shortlists<Ticket, Text>,
+  by_key: Map<Text, Lock>,
+) -> List<Text> {
+  wanted_keys.find(holder, most, key => by_key[key].is_wanted_from(holder))
 }
 
 // Returns the latest arrival that is obstructing, and forgets the later suspects.
 pub fn Locks.latest_obstructor(edit self) -> Ticket? {
   loop {
-    suspect = copy try @suspects.last()
+    suspect = (try @suspects.last()).0
     if @is_obstructing(suspect) { return suspect }
-    _ = @suspects.pop_last()
-    if @is_blocked(suspect) { @cleared.add(suspect) }
+    (_, key) = try @suspects.pop_last()
+    @suspect_holder_of(key)
   }
 }
 
@@ -396,14 +438,14 @@ fn sample(size: Size, most: Size, seed: Int, visit: fn(Size, Size)) {
 }
 
 // Returns those in a ring of waits that this transaction is part of, if there is one.
-pub fn Locks.find_deadlock(self, ticket: Ticket) -> List<Ticket>? {
+pub fn Locks.find_deadlock(edit self, ticket: Ticket) -> List<Ticket>? {
   holders = try @ring_of_holders(ticket)
   holders + holders.filter_map(holder => @writer_ahead_of(holder))
 }
 
 // Finds a ring in which each waits for a key that the next one holds. A reader that could share the
 // key waits for its holders by way of a writer, who is left out here.
-fn Locks.ring_of_holders(self, ticket: Ticket) -> List<Ticket>? {
+fn Locks.ring_of_holders(edit self, ticket: Ticket) -> List<Ticket>? {
   // These two shortcuts keep a long chain of waiters, or a crowd of readers, from being searched.
   if not @is_obstructing(ticket) { return none }
   if @fellow_upgrader(ticket) is some(other) { return [other, ticket] }
