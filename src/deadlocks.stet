@@ -10,50 +10,66 @@ pub fn Locks.find_deadlock(edit self, ticket: Ticket) -> List<Ticket>? {
 // Finds a ring in which each waits for a key that the next one holds. A reader that could share the
 // key waits for its holders by way of a writer, who is left out here.
 fn Locks.ring_of_holders(edit self, ticket: Ticket) -> List<Ticket>? {
-  // These two shortcuts keep a long chain of waiters, or a crowd of readers, from being searched.
-  if not @is_obstructing(ticket) { return none }
   if @fellow_upgrader(ticket) is some(other) { return [other, ticket] }
+  if not @is_obstructing(ticket) { return none }
 
-  var reached_from = Map<Ticket, Ticket>(), pending: List<Ticket> = [ticket]
-  var budget = 16
-  while pending.pop() is some(waiter) {
-    // A long chain ahead needn't be followed, if the one behind is short.
-    if reached_from.size > budget {
-      if @rules_out_deadlock(ticket, budget) { return none }
-      budget *= 2
+  // Either search settles it, if it ends within its budget. So a crowd or a long chain on one side
+  // costs no more than what's on the other.
+  var budget = 64
+  loop {
+    for way in Way.all {
+      var search = Search.new(ticket, budget)
+      if @follow(way, edit search) is some(end) { return search.path_to(end) }
+      if search.budget > 0 { return none }
     }
 
-    (key, _) = @owners.get(waiter)?.awaited else continue
-    holders = @by_key[key].holders
-    if waiter != ticket and holders.has(ticket) { return path_back(waiter, reached_from) }
-    for holder in holders {
-      if holder == ticket or reached_from.has(holder) { continue }
-      reached_from[holder] = waiter
-      pending.push(holder)
+    budget *= 2
+  }
+}
+
+type Way = ahead | behind
+
+// Returns one that closes a ring with the search's start.
+fn Locks.follow(edit self, way: Way, edit search: Search) -> Ticket? {
+  match way {
+    :ahead => @follow_ahead(edit search)
+    :behind => @follow_behind(edit search)
+  }
+}
+
+// Follows those that the start waits for, to one that waits for the start.
+fn Locks.follow_ahead(edit self, edit search: Search) -> Ticket? {
+  while search.pending.pop() is some(waiter) {
+    (key, _) = @owners[waiter].awaited else continue
+    lock = @by_key[key]
+    if waiter != search.start and lock.holders.has(search.start) { return waiter }
+    if lock.holders.size == 1 {
+      search.reach(lock.holders.key_at(0), waiter)
+    } else if search.seen_keys.add(key) {
+      for holder in @blocked_holders(key, search.budget) { search.reach(holder, waiter) }
     }
   }
 
   none
 }
 
-// Follows those who wait for the transaction, and those who wait for them. Returns true if that
-// ends within `budget` steps, and never leads back to it.
-fn Locks.rules_out_deadlock(self, ticket: Ticket, budget: Int) -> Bool {
-  var reached = Set<Ticket>(), pending: List<Ticket> = [ticket], steps = 0
-  while pending.pop() is some(holder) {
-    for key in @owners[holder].keys {
-      waiters = @by_key[key].waiters
-      steps += 1 + waiters.size
-      if steps > budget { return false }
-      for waiter in waiters {
-        if waiter.ticket == holder { continue }
-        if waiter.ticket == ticket { return false }
-        if reached.add(waiter.ticket) { pending.push(waiter.ticket) }
-      }
+// Follows those that wait for the start, to one that the start waits for.
+fn Locks.follow_behind(edit self, edit search: Search) -> Ticket? {
+  (awaited, _) = copy try @owners[search.start].awaited
+  while search.pending.pop() is some(holder) {
+    if holder != search.start and @owners[holder].keys.has(awaited) { return holder }
+    for key in keys_wanted_from(holder, search.budget, edit @wanted_keys, @by_key) {
+      search.budget -= 1
+      if not search.seen_keys.add(key) { continue }
+      waiters = @obstructing_waiters.find(key, search.budget, waiter => {
+        not keys_wanted_from(waiter, 1, edit @wanted_keys, @by_key).is_empty()
+      })
+
+      for waiter in waiters { search.reach(waiter, holder) }
     }
   }
 
-  true
+  none
 }
 
 // Finds another reader that waits, as this one does, to write the key that they share. Such waiters
@@ -65,9 +81,28 @@ fn Locks.fellow_upgrader(self, ticket: Ticket) -> Ticket? {
   if lock.waiters[0].ticket == ticket and lock.holders.has(other) { other } else { none }
 }
 
-fn path_back(end: Ticket, reached_from: Map<Ticket, Ticket>) -> List<Ticket> {
+// A search along waits, which reaches nobody new once it has spent its budget of steps.
+type Search {
+  start: Ticket,
+  budget: Int,
+  pending: List<Ticket>,
+  reached_from: Map<Ticket, Ticket> = Map(),
+  seen_keys: Set<Text> = Set(),
+}
+
+fn Search.new(start: Ticket, budget: Int) -> Search { Search { start, budget, pending: [start] } }
+
+fn Search.reach(edit self, ticket: Ticket, previous: Ticket) {
+  if @budget <= 0 { return }
+  @budget -= 1
+  if ticket == @start or @reached_from.has(ticket) { return }
+  @reached_from[ticket] = previous
+  @pending.push(ticket)
+}
+
+fn Search.path_to(self, end: Ticket) -> List<Ticket> {
   var path: List<Ticket> = [end], at = end
-  while reached_from.get(at) is some(previous) {
+  while @reached_from.get(at) is some(previous) {
     path.push(previous)
     at = previous
   }

@@ -92,6 +92,8 @@ pub type Locks {
   wanted_keys: Shortlists<Ticket, Text> = Shortlists.new(),
   // For each shared key, its holders that are blocked.
   blocked_readers: Shortlists<Text, Ticket> = Shortlists.new(),
+  // For each key, its waiters that are obstructing.
+  obstructing_waiters: Shortlists<Text, Ticket> = Shortlists.new(),
   // Everyone who is obstructing is among these, or else holds the key that's paired with a later
   // one. So finding the latest takes no search of the whole table, or of a crowd of readers.
   suspects: SortedSet<(Ticket, Text)> = SortedSet(),
@@ -182,7 +184,7 @@ fn Locks.assign_rank(edit self, waiter: Ticket, key: Str) {
 
 // A transaction only starts to obstruct when it blocks, or when a key that it holds gets a waiter.
 fn Locks.note_contest(edit self, waiter: Ticket, key: Str) {
-  @wanted_keys.restore(key)
+  for holder in @wanted_keys.restore(key) { @obstructing_waiters.restore(holder) }
   @blocked_readers.restore(waiter)
 
   keys = @owners[waiter].keys
@@ -194,7 +196,10 @@ fn Locks.note_contest(edit self, waiter: Ticket, key: Str) {
 
   count = keys.size
   @owners[waiter].shortlisted = count
-  if count > 0 { _ = @suspects.add((waiter, key)) }
+  if count > 0 {
+    _ = @suspects.add((waiter, key))
+    @obstructing_waiters.add(key, waiter)
+  }
 
   // A holder's first other waiter is the second in the queue, if the holder waits there itself.
   if @by_key[key].waiters.size <= 2 { @suspect_holder_of(key) }
@@ -307,6 +312,7 @@ fn Locks.leave_queue(edit self, ticket: Ticket) -> Text? {
   position = count_ahead(waiters, waiter => @owners[waiter.ticket].rank < rank)
   if waiters[position].ticket != ticket { panic("a queue is in order of rank") }
   waiters.remove(position)
+  @obstructing_waiters.remove(key, ticket)
   key
 }
 
@@ -332,6 +338,7 @@ fn Locks.grant_next(edit self, key: Str) -> Ticket? {
 
   ticket = try @by_key[key].grant_next()
   @owners[ticket].note_grant(key, edit @load)
+  @obstructing_waiters.remove(key, ticket)
   ticket
 }
 

@@ -161,26 +161,66 @@ test "grants never conflict, and the load and the obstructor match a plain count
   }
 }
 
+// Checks every search for a ring through a transaction that has just blocked, and releases it if
+// there is one.
+fn Locks.check_searches(edit self, ticket: Ticket, tickets: Int) {
+  // Let everyone who can finish do so.
+  var rest = copy self
+  for _ in 0..tickets {
+    for other in 0..tickets {
+      if not rest.is_blocked(other) { _ = rest.release(other) }
+    }
+  }
+
+  is_stuck = rest.is_blocked(ticket)
+  for way in Way.all {
+    for budget in [3, 999] {
+      var search = Search.new(ticket, budget)
+      if @follow(way, edit search) is none {
+        expect if search.budget > 0 { not is_stuck } else { budget == 3 }
+      } else {
+        expect is_stuck
+      }
+    }
+  }
+
+  expect (@find_deadlock(ticket) is not none) == is_stuck
+  if is_stuck { _ = @release(ticket) }
+}
+
 test "a deadlock is found exactly when somebody could never finish" (
   requests: List<(FewTickets, FewKeys, Mode)>,
 ) {
   var locks = Locks.new()
   for (ticket, key, mode) in requests {
     if locks.is_blocked(ticket) or locks.acquire(ticket, key.name, mode) { continue }
+    locks.check_searches(ticket, 5)
+  }
+}
 
-    // Let everyone who can finish do so.
-    var rest = copy locks
-    for _ in 0..5 {
-      for other in 0..5 {
-        if not rest.is_blocked(other) { _ = rest.release(other) }
-      }
+test "what's set aside is found again, however long transactions come and go" (seed: Int) {
+  var rng = random.new(seed), locks = Locks.new()
+  for _ in 0..300 {
+    ticket = rng.below(10)
+    if rng.below(6) == 0 { _ = locks.release(ticket) }
+    if locks.is_blocked(ticket) { continue }
+    if not locks.acquire(ticket, "k{rng.below(8)}", Mode.all[rng.below(3) / 2]) {
+      locks.check_searches(ticket, 10)
     }
 
-    expect (locks.find_deadlock(ticket) is not none) == rest.is_blocked(ticket)
-    expect locks.rules_out_deadlock(ticket, 99) != rest.is_blocked(ticket)
-    expect not (locks.rules_out_deadlock(ticket, 3) and rest.is_blocked(ticket))
-    if rest.is_blocked(ticket) { _ = locks.release(ticket) }
+    if rng.below(4) > 0 { continue }
+    obstructors = locks.owners.keys().filter(holder => {
+      locks.is_blocked(holder) and locks.owners.any((other, owner) => {
+        other != holder and owner.awaited is some((key, _)) and locks.owners[holder].keys.has(key)
+      })
+    })
+
+    expect locks.latest_obstructor() == obstructors.max()
   }
+
+  for ticket in 0..10 { _ = locks.release(ticket) }
+  expect locks.wanted_keys == Shortlists.new()
+  expect locks.blocked_readers == Shortlists.new() and locks.obstructing_waiters == Shortlists.new()
 }
 
 // Each waiter names all that it waits behind, but for those that it has already collided with.

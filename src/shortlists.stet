@@ -20,10 +20,11 @@ pub fn Shortlists.remove(edit self, list: K, item: V) {
   if not unlink(edit @listed, list, item) { _ = unlink(edit @set_aside, item, list) }
 }
 
-// Puts an item back on its lists, since it may have begun to matter.
-pub fn Shortlists.restore(edit self, item: V) {
-  lists = @set_aside.swap_remove(item) else return
-  for list in lists.iter() { @add(list, item) }
+// Puts an item back on its lists, since it may have begun to matter. Returns those lists.
+pub fn Shortlists.restore(edit self, item: V) -> ignorable List<K> {
+  lists = (@set_aside.swap_remove(item) else return []).keys()
+  for list in lists { @add(list, item) }
+  lists
 }
 
 // Returns the list's items that matter, from the highest down, and no more than `most`.
