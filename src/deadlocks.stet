@@ -1,10 +1,26 @@
 // The lock table's search for deadlocks.
 part of locks
 
-// Returns those in a ring of waits that this transaction is part of, if there is one.
-pub fn Locks.find_deadlock(edit self, ticket: Ticket) -> List<Ticket>? {
+// A ring of waits. Each of `readers` waits in it for the first writer ahead of it. Once that one is
+// shed, the next takes its place, so the ring needn't be searched for again.
+pub type Ring { latest_holder: Ticket, readers: List<Ticket> }
+
+// Returns a ring that this transaction is part of, if there is one.
+pub fn Locks.find_deadlock(edit self, ticket: Ticket) -> Ring? {
   holders = try @ring_of_holders(ticket)
-  holders + holders.filter_map(holder => @writer_ahead_of(holder))
+  Ring {
+    latest_holder: holders.max() else panic("a ring has members"),
+    readers: holders.filter(holder => @writer_ahead_of(holder) is not none),
+  }
+}
+
+// Returns the ring's latest arrival, or none if it's broken. Since the ring was found, nobody may
+// have been released but those that this returned.
+pub fn Locks.latest_in(self, ring: Ring) -> Ticket? {
+  if not @is_blocked(ring.latest_holder) { return none }
+  var latest = ring.latest_holder
+  for reader in ring.readers { latest = max(latest, try @writer_ahead_of(reader)) }
+  latest
 }
 
 // Finds a ring in which each waits for a key that the next one holds. A reader that could share the

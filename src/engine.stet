@@ -409,7 +409,7 @@ fn Engine.block(edit self, ticket: Ticket, key: Str) {
 
   // The latest arrival gives way, so the earliest always gets through.
   while @locks.find_deadlock(ticket) is some(ring) {
-    @shed(ring.max() else panic("a deadlock has members"), :deadlock)
+    while @locks.latest_in(ring) is some(latest) { @shed(latest, :deadlock) }
   }
 }
 

@@ -44,9 +44,7 @@ pub fn Line.rejoin(edit self, ticket: Ticket) {
 
   claim @overtaken == old @overtaken
 
-  var position = 0
-  while position < @waiting.size and @waiting[position] < ticket { position += 1 }
-
+  position = count_ahead(@waiting, other => other < ticket)
   if @waiting.get(position) == ticket { panic("only a running transaction is shed") }
   @waiting.insert(position, ticket)
 }

@@ -63,7 +63,8 @@ test "a deadlock names those in the ring, and not those behind it" {
   expect not locks.acquire(0, "b", :shared) and not locks.acquire(1, "c", :shared)
   expect locks.find_deadlock(1) is none
   expect not locks.acquire(2, "a", :shared)
-  expect locks.find_deadlock(2) is some(ring) and ring.sorted() == [0, 1, 2]
+  expect locks.ring_of_holders(2) is some(ring) and ring.sorted() == [0, 1, 2]
+  expect locks.find_deadlock(2) is some(found) and locks.latest_in(found) == 2
   expect locks.find_deadlock(3) is none
 }
 
@@ -73,7 +74,7 @@ test "a long chain isn't a deadlock until it closes" {
   expect not locks.acquire(99, "k98", :shared)
   for ticket in 1..99 { expect not locks.acquire(ticket, "k{ticket - 1}", :shared) }
   expect locks.find_deadlock(98) is none
-  expect not locks.acquire(0, "k99", :shared) and locks.find_deadlock(0)?.size == 100
+  expect not locks.acquire(0, "k99", :shared) and locks.ring_of_holders(0)?.size == 100
 }
 
 test "two readers that both start to write are deadlocked" {
@@ -83,12 +84,15 @@ test "two readers that both start to write are deadlocked" {
   expect not locks.acquire(1, "k", :exclusive) and locks.find_deadlock(1) is not none
 }
 
-test "a deadlock is found through a waiter that's ahead in the queue" {
+test "a deadlock is found through each writer that's ahead in the queue" {
   var locks = Locks.new()
   expect locks.acquire(0, "a", :shared) and locks.acquire(1, "b", :exclusive)
-  expect not locks.acquire(2, "a", :exclusive) and not locks.acquire(1, "a", :shared)
-  expect not locks.acquire(0, "b", :shared)
-  expect locks.find_deadlock(0) is some(ring) and ring.sorted() == [0, 1, 2]
+  expect not locks.acquire(2, "a", :exclusive) and not locks.acquire(3, "a", :exclusive)
+  expect not locks.acquire(1, "a", :shared) and not locks.acquire(0, "b", :shared)
+  ring = locks.find_deadlock(0) else panic("0 waits for 1, which waits behind 2 and 3")
+  expect locks.latest_in(ring) == 2 and locks.release(2) == []
+  expect locks.latest_in(ring) == 3 and locks.release(3) == [1]
+  expect locks.latest_in(ring) is none and locks.find_deadlock(0) is none
 }
 
 test "only a blocked transaction that others wait for is obstructing" {

@@ -59,3 +59,12 @@ for delay in "0" "n - i" "i * 7919 % n"; do
       print "100 t behind" i ": work 1; read k" i
     }'
 done
+
+# Each writer is the latest arrival in a ring of its own, so all are shed in one tick.
+for length in "1" "n / 2"; do
+  crowd "writers ahead of a reader, in a ring with $length more" '
+    print "100 t r0: read hall; work 3; set k1 1"
+    for (i = 1; i < '"$length"'; i++) print "100 t r" i ": set k" i " 1; work 3; set k" i + 1 " 1"
+    print "100 t reader: set k" '"$length"' " 1; work 5; read hall"
+    for (i = 0; i < 3 * n; i++) print "100 t w" i ": work 1; set hall 1"'
+done
