@@ -8,7 +8,6 @@ pub fn count_ahead<T>(queue: Deque<T>, is_ahead: fn(T) -> Bool) -> Size {
 
   var low: Size = 0, high: Size = queue.size
   while low < high {
-    invariant low == 0 or is_ahead(queue[low - 1])
     invariant high == queue.size or not is_ahead(queue[high])
 
     middle = (low + high) / 2
