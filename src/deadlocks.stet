@@ -1,6 +1,9 @@
 // The lock table's search for deadlocks.
 part of locks
 
+// It's quicker to look at this many holders than to ask which of them are blocked.
+const few_holders = 16
+
 // A ring of waits. Each of `readers` waits in it for the first writer ahead of it. Once that one is
 // shed, the next takes its place, so the ring needn't be searched for again.
 pub type Ring { latest_holder: Ticket, readers: List<Ticket> }
@@ -59,8 +62,8 @@ fn Locks.follow_ahead(edit self, edit search: Search) -> Ticket? {
     (key, _) = @owners[waiter].awaited else continue
     lock = @by_key[key]
     if waiter != search.start and lock.holders.has(search.start) { return waiter }
-    if lock.holders.size == 1 {
-      search.reach(lock.holders.key_at(0), waiter)
+    if lock.holders.size <= few_holders {
+      for holder in lock.holders { search.reach(holder, waiter) }
     } else if search.seen_keys.add(key) {
       for holder in @blocked_holders(key, search.budget) { search.reach(holder, waiter) }
     }
