@@ -1,9 +1,6 @@
 // The lock table's search for deadlocks.
 part of locks
 
-// It's quicker to look at this many holders than to ask which of them are blocked.
-const few_holders = 16
-
 // A ring of waits. Each of `readers` waits in it for the first writer ahead of it. Once that one is
 // shed, the next takes its place, so the ring needn't be searched for again.
 pub type Ring { latest_holder: Ticket, readers: List<Ticket> }
@@ -62,7 +59,7 @@ fn Locks.follow_ahead(edit self, edit search: Search) -> Ticket? {
     (key, _) = @owners[waiter].awaited else continue
     lock = @by_key[key]
     if waiter != search.start and lock.holders.has(search.start) { return waiter }
-    if lock.holders.size <= few_holders {
+    if lock.holders.size <= few {
       for holder in lock.holders { search.reach(holder, waiter) }
     } else if search.seen_keys.add(key) {
       for holder in @blocked_holders(key, search.budget) { search.reach(holder, waiter) }
@@ -74,6 +71,7 @@ fn Locks.follow_ahead(edit self, edit search: Search) -> Ticket? {
 
 // Follows those that wait for the start, to one that the start waits for.
 fn Locks.follow_behind(edit self, edit search: Search) -> Ticket? {
+  @update_shortlists()
   (awaited, _) = copy try @owners[search.start].awaited
   while search.pending.pop() is some(holder) {
     if holder != search.start and @owners[holder].keys.has(awaited) { return holder }
@@ -109,7 +107,11 @@ type Search {
   seen_keys: Set<Text> = Set(),
 }
 
-fn Search.new(start: Ticket, budget: Int) -> Search { Search { start, budget, pending: [start] } }
+fn Search.new(start: Ticket, budget: Int) -> Search {
+  var search = Search { start, budget, pending: [start] }
+  search.reached_from.reserve(few)
+  search
+}
 
 fn Search.reach(edit self, ticket: Ticket, previous: Ticket) {
   if @budget <= 0 { return }

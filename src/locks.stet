@@ -8,6 +8,9 @@ import ./script { Ticket }
 import ./search { count_ahead }
 import ./shortlists { Shortlists }
 
+// It's quicker to look through this many keys or holders than to use a shortlist.
+const few = 16
+
 pub type Mode = shared | exclusive
 
 fn conflicts(a: Mode, b: Mode) -> Bool { a is :exclusive or b is :exclusive }
@@ -65,7 +68,7 @@ fn Lock.grant_next(edit self) -> Ticket? {
 // What one transaction holds, and what it's blocked on.
 type Owner {
   keys: Set<Text> = Set(),
-  shortlisted: Size = 0,  // how many of those it held when it last blocked
+  shortlisted: Size = 0,  // how many of those have been put on the shortlists
   awaited: (Text, Mode)? = none,
   rank: Int = 0,  // ranks rise along a lock's queue, so a waiter can be found without a scan
   // For each key that it read and then asked to write, how many waits had begun by then.
@@ -94,6 +97,8 @@ pub type Locks {
   blocked_readers: Shortlists<Text, Ticket> = Shortlists.new(),
   // For each key, its waiters that are obstructing.
   obstructing_waiters: Shortlists<Text, Ticket> = Shortlists.new(),
+  // Those whose waits aren't on these shortlists yet. Most waits are over before a list is needed.
+  unlisted: Set<Ticket> = Set(),
   // Everyone who is obstructing is among these, or else holds the key that's paired with a later
   // one. So finding the latest takes no search of the whole table, or of a crowd of readers.
   suspects: SortedSet<(Ticket, Text)> = SortedSet(),
@@ -186,23 +191,29 @@ fn Locks.assign_rank(edit self, waiter: Ticket, key: Str) {
 fn Locks.note_contest(edit self, waiter: Ticket, key: Str) {
   for holder in @wanted_keys.restore(key) { @obstructing_waiters.restore(holder) }
   @blocked_readers.restore(waiter)
-
-  keys = @owners[waiter].keys
-  for position in @owners[waiter].shortlisted..keys.size {
-    held = keys.key_at(position)
-    @wanted_keys.add(waiter, held)
-    if @by_key[held].mode is :shared { @blocked_readers.add(held, waiter) }
-  }
-
-  count = keys.size
-  @owners[waiter].shortlisted = count
-  if count > 0 {
+  if not @owners[waiter].keys.is_empty() {
+    @unlisted.add(waiter)
     _ = @suspects.add((waiter, key))
-    @obstructing_waiters.add(key, waiter)
   }
 
   // A holder's first other waiter is the second in the queue, if the holder waits there itself.
   if @by_key[key].waiters.size <= 2 { @suspect_holder_of(key) }
+}
+
+// This has to come before any search of a shortlist.
+fn Locks.update_shortlists(edit self) {
+  for waiter in replace(edit @unlisted, Set()) {
+    owner = @owners.get(waiter) else continue
+    (key, _) = owner.awaited else continue
+    @obstructing_waiters.add(key, waiter)
+    for position in owner.shortlisted..owner.keys.size {
+      held = owner.keys.key_at(position)
+      @wanted_keys.add(waiter, held)
+      if @by_key[held].mode is :shared { @blocked_readers.add(held, waiter) }
+    }
+
+    @owners[waiter].shortlisted = @owners[waiter].keys.size
+  }
 }
 
 // Makes a suspect of the latest arrival that obstructs by holding this key.
@@ -215,14 +226,15 @@ fn Locks.suspect_holder_of(edit self, key: Str) {
   _ = @suspects.add((holder, key))
 }
 
-// Up to `most` of the key's holders that are blocked, the latest arrivals first.
-fn Locks.blocked_holders(edit self, key: Str, most: Int) -> List<Ticket> {
-  lock = @by_key[key]
-  if lock.mode is :exclusive {
-    return lock.holders.keys().filter(holder => @is_blocked(holder))
+// The key's holders that are blocked, the latest arrivals first. It may stop once it has `enough`.
+fn Locks.blocked_holders(edit self, key: Str, enough: Int) -> List<Ticket> {
+  holders = @by_key[key].holders
+  if holders.size <= few {
+    return holders.keys().filter(holder => @is_blocked(holder)).sorted_by(holder => -holder)
   }
 
-  @blocked_readers.find(key, most, reader => @owners[reader].awaited is not none)
+  @update_shortlists()
+  @blocked_readers.find(key, enough, reader => @owners[reader].awaited is not none)
 }
 
 // Gives up all that the transaction holds or waits for, and returns those whom that unblocks.
@@ -348,7 +360,12 @@ pub fn Locks.is_blocked(self, ticket: Ticket) -> Bool {
 
 // Whether the transaction is blocked, and yet holds a lock that another is waiting for.
 fn Locks.is_obstructing(edit self, ticket: Ticket) -> Bool {
-  @is_blocked(ticket) and not keys_wanted_from(ticket, 1, edit @wanted_keys, @by_key).is_empty()
+  if not @is_blocked(ticket) { return false }
+  keys = @owners[ticket].keys
+  if keys.size <= few { return keys.any(key => @by_key[key].is_wanted_from(ticket)) }
+
+  @update_shortlists()
+  not keys_wanted_from(ticket, 1, edit @wanted_keys, @by_key).is_empty()
 }
 
 // Up to `most` of a blocked transaction's keys that another is waiting for.
@@ -383,9 +400,9 @@ pub fn Locks.first_rival(self, ticket: Ticket) -> Ticket? {
 // A reader that could join the holders only waits because a writer is at the front of the queue.
 // Returns that writer, or none if this isn't such a reader.
 fn Locks.writer_ahead_of(self, ticket: Ticket) -> Ticket? {
-  (key, mode) = try @owners.get(ticket)?.awaited
+  some((key, :shared)) = @owners.get(ticket)?.awaited else return none
   lock = @by_key[key]
-  if conflicts(lock.mode, mode) { none } else { lock.waiters[0].ticket }
+  if lock.mode is :shared { lock.waiters[0].ticket } else { none }
 }
 
 pub data Rival { ticket: Ticket, stands_for: Size }

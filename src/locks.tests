@@ -179,8 +179,10 @@ fn Locks.check_searches(edit self, ticket: Ticket, tickets: Int) {
   is_stuck = rest.is_blocked(ticket)
   for way in Way.all {
     for budget in [3, 999] {
-      var search = Search.new(ticket, budget)
-      if @follow(way, edit search) is none {
+      // It searches a copy, so that no search is helped by the lists that another brought up to
+      // date.
+      var trial = copy self, search = Search.new(ticket, budget)
+      if trial.follow(way, edit search) is none {
         expect if search.budget > 0 { not is_stuck } else { budget == 3 }
       } else {
         expect is_stuck
@@ -203,13 +205,23 @@ test "a deadlock is found exactly when somebody could never finish" (
 }
 
 test "what's set aside is found again, however long transactions come and go" (seed: Int) {
+  // The second has more than a few holders to a key, and the third more than a few keys to a
+  // holder.
+  (tickets, keys, steps_per_write) = each((10, 8, 3), (30, 3, 30), (5, 60, 30))
   var rng = random.new(seed), locks = Locks.new()
-  for _ in 0..300 {
-    ticket = rng.below(10)
-    if rng.below(6) == 0 { _ = locks.release(ticket) }
+  for _ in 0..400 {
+    ticket = rng.below(tickets)
+    if rng.below(if locks.is_blocked(ticket) { 4 } else { 40 }) == 0 { _ = locks.release(ticket) }
     if locks.is_blocked(ticket) { continue }
-    if not locks.acquire(ticket, "k{rng.below(8)}", Mode.all[rng.below(3) / 2]) {
-      locks.check_searches(ticket, 10)
+    mode: Mode = if rng.below(steps_per_write) == 0 { :exclusive } else { :shared }
+    if not locks.acquire(ticket, "k{rng.below(keys)}", mode) {
+      locks.check_searches(ticket, tickets)
+    }
+
+    // A search behind is rare in so small a table, and it sets waiters aside.
+    if locks.is_blocked(ticket) and rng.below(4) == 0 {
+      var search = Search.new(ticket, 999)
+      expect locks.follow(:behind, edit search) is none
     }
 
     if rng.below(4) > 0 { continue }
@@ -222,7 +234,7 @@ test "what's set aside is found again, however long transactions come and go" (s
     expect locks.latest_obstructor() == obstructors.max()
   }
 
-  for ticket in 0..10 { _ = locks.release(ticket) }
+  for ticket in 0..tickets { _ = locks.release(ticket) }
   expect locks.wanted_keys == Shortlists.new()
   expect locks.blocked_readers == Shortlists.new() and locks.obstructing_waiters == Shortlists.new()
 }
