@@ -5,7 +5,8 @@ part of locks
 // shed, the next takes its place, so the ring needn't be searched for again.
 pub type Ring { latest_holder: Ticket, readers: List<Ticket> }
 
-// Returns a ring that this transaction is part of, if there is one.
+// Returns a ring that this transaction is part of, if there is one. It has to be in any ring that
+// there is, as the last one to block is when each ring is broken at once.
 pub fn Locks.find_deadlock(edit self, ticket: Ticket) -> Ring? {
   holders = try @ring_of_holders(ticket)
   Ring {
@@ -73,10 +74,15 @@ fn Locks.follow_ahead(edit self, edit search: Search) -> Ticket? {
 fn Locks.follow_behind(edit self, edit search: Search) -> Ticket? {
   @update_shortlists()
   (awaited, _) = copy try @owners[search.start].awaited
+  forerunner = @forerunner(search.start, awaited)
   while search.pending.pop() is some(holder) {
     if holder != search.start and @owners[holder].keys.has(awaited) { return holder }
     for key in keys_wanted_from(holder, search.budget, edit @wanted_keys, @by_key) {
       search.budget -= 1
+
+      // A ring through a key that the forerunner holds would have been broken already. So a crowd
+      // that holds one key and queues for another only pays for one search.
+      if forerunner is some(other) and @owners[other].keys.has(key) { continue }
       if not search.seen_keys.add(key) { continue }
       waiters = @obstructing_waiters.find(key, search.budget, waiter => {
         not keys_wanted_from(waiter, 1, edit @wanted_keys, @by_key).is_empty()
@@ -87,6 +93,12 @@ fn Locks.follow_behind(edit self, edit search: Search) -> Ticket? {
   }
 
   none
+}
+
+// The one just ahead of a transaction that's last in the key's queue.
+fn Locks.forerunner(self, ticket: Ticket, key: Str) -> Ticket? {
+  waiters = @by_key[key].waiters
+  if waiters.last()?.ticket == ticket { waiters.get(waiters.size - 2)?.ticket } else { none }
 }
 
 // Finds another reader that waits, as this one does, to write the key that they share. Such waiters

@@ -68,3 +68,12 @@ for length in "1" "n / 2"; do
     print "100 t reader: set k" '"$length"' " 1; work 5; read hall"
     for (i = 0; i < 3 * n; i++) print "100 t w" i ": work 1; set hall 1"'
 done
+
+crowd "three crowds, each holding up the next" '
+  print "99 t porter: set desk 1; work 20"
+  for (i = 0; i < n / 2; i++) {
+    print "100 t look" i ": read hall; read desk"
+    print "100 t book" i ": read rules; work 3; add hall 1"
+    print "100 t clerk" i ": read policy; set rules 2"
+  }
+  print "100 t boss: work 2; set policy 1"'
