@@ -67,7 +67,7 @@
   the waiters ahead of it. One that only asks to write the key later isn't counted for that wait.
 - The table of types that collide shows the forecast at the end of the run, and isn't a count. It
   favors recent work and includes those 8 meetings, so a pair that always collides stays short
-  of 100.
+  of 100, unless a crowd's collisions come only as its meetings end.
 - When everyone is admitted, only deadlocks shed work, and it starts again in the same tick.
 - `add` and `require` take a missing record as 0. A record that isn't a whole number, or a sum that
   doesn't fit in 64 bits, rolls the transaction back. Rollbacks and expiries don't change the exit

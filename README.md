@@ -16,16 +16,16 @@ Some of what the last one prints, with times in ticks:
 
                                    admission control  admit everyone
     committed                                   1479            1479
-    all ended by tick                           1037           15661
-    mean wait in line                          352.1             0.0
-    mean wait for locks                          3.1          3145.4
-    mean time from arrival to end              362.6          3164.3
-      median                                     364              18
-      longest                                    738           15391
-    mean blocked share, %                       12.1            96.3
-    shed for deadlock                              4            5590
+    all ended by tick                           1104           15661
+    mean wait in line                          377.1             0.0
+    mean wait for locks                          3.0          3145.4
+    mean time from arrival to end              387.6          3164.3
+      median                                     373              18
+      longest                                    805           15391
+    mean blocked share, %                       11.8            96.3
+    shed for deadlock                              3            5590
 
-Control ends the rush 15 times sooner. The median shows its price: quick work waits in line too.
+Control ends the rush 14 times sooner. The median shows its price: quick work waits in line too.
 
 `run` and `compare` take `--limit N`, the blocked share's limit in percent (25), `--overtakes N`,
 how often one transaction may be overtaken (20), `--within N`, which sets deadlines, and
@@ -75,15 +75,15 @@ The summary then counts the expiries, by type. This is from `compare --within 50
 `rush --students 5000 --ticks 3000`:
 
                                    admission control  admit everyone
-    committed                                  10266            9985
+    committed                                  10191            9985
     rolled back                                    0              86
-    expired                                     4734            4929
-      advising                                  3543            4929
-      housing                                   1186               0
-      id                                           5               0
+    expired                                     4809            4929
+      advising                                  3582            4929
+      housing                                   1214               0
+      id                                          13               0
 
 Tight deadlines clear a pileup by themselves. With `--within 30`, admitting everyone commits more:
-10,701 against 9,873.
+10,701 against 9,882.
 
 ### Soonest first
 With `--soonest-first`, each pick from the line tries the soonest deadline first, whether it comes
@@ -95,7 +95,7 @@ collide. Everything else keeps its order, and admitting everyone is unaffected.
 however soon their deadline.
 
 Take `rush --students 100 --ticks 150`, and give each housing line `within 15`. Admission control
-lets 37 of those 100 expire, and with `--soonest-first`, 3. Admitting everyone loses none.
+lets 30 of those 100 expire, and with `--soonest-first`, 11. Admitting everyone loses none.
 
 ## How it decides
 - **Admit.** The blocked share is the locks held by blocked transactions, out of all locks held.
@@ -179,11 +179,18 @@ lock, if one that isn't running and blocked is shed, or if one that leaves the l
 queue isn't found there.
 
 ## Size
-Records and the script are held in memory. A day of 100,000 students (300,000 transactions) took 13
+Records and the script are held in memory. A day of 100,000 students (300,000 transactions) took 14
 seconds and 570 MB to run, with a sync for each tick that has a commit. `compare` has to play out
 every restart of admitting everyone, and those can grow with the square of the rush: 8,000 students
-over 300 ticks took 4 seconds. Pileups of up to 200,000 transactions, in the shapes of
-test/crowds.sh, take a second or two to compare.
+over 300 ticks took 5 seconds. Pileups of up to 350,000 transactions, in the shapes of
+test/crowds.sh, take a few seconds to compare.
+
+A wait costs no more for a crowd that's running, or that holds nobody up. 100,000 readers, 100,000
+bookers behind them and one more writer take about 3 seconds to compare. So does a bulk update of
+100,000 keys beside 100,000 other waits. The search for a deadlock is only slow with a crowd on each
+side of a wait that's both blocked and holding others up. Those who queue together share that search.
+But 5,000 that waited one at a time, between two such crowds of 5,000, took 11 seconds, and that case
+grows with the square.
 
 Expiring 100,000 transactions, in line or behind one lock, takes under half a second to compare if
 they leave from either end, and up to 4 seconds if they all leave from the middle. That case grows
