@@ -188,9 +188,9 @@ test/crowds.sh, take a few seconds to compare.
 A wait costs no more for a crowd that's running, or that holds nobody up. 100,000 readers, 100,000
 bookers behind them and one more writer take about 3 seconds to compare. So does a bulk update of
 100,000 keys beside 100,000 other waits. The search for a deadlock is only slow with a crowd on each
-side of a wait that's both blocked and holding others up. Those who queue together share that search.
-But 5,000 that waited one at a time, between two such crowds of 5,000, took 11 seconds, and that case
-grows with the square.
+side of a wait that's both blocked and holding others up. Those who hold the same keys and queue
+together share that search. But 5,000 that waited one at a time, between two such crowds of 5,000,
+took 11 seconds, and that case grows with the square.
 
 Expiring 100,000 transactions, in line or behind one lock, takes under half a second to compare if
 they leave from either end, and up to 4 seconds if they all leave from the middle. That case grows
