@@ -111,7 +111,7 @@ fn Progress.awaited_key(self) -> Text? {
 
 fn Progress.waits_to_write(self) -> Bool { @steps[@begun] is :set(_, _) | :add(_, _) | :delete(_) }
 
-// Whom a blocked transaction waits for, by rule 12. It leaves out those who aren't blocked, since
+// Whom a blocked transaction waits for, by rule 11. It leaves out those who aren't blocked, since
 // they're in no ring.
 fn Observer.awaited_by(self, ticket: Int) -> List<Int> {
   waiter = @running[ticket]
@@ -154,7 +154,7 @@ fn Observer.next_to_shed(edit self, time: Int, rules: Policy) -> Int? {
   none
 }
 
-// Rules 1, 5 and 12, and the choice of what to shed, for one tick.
+// Rules 1, 5 and 11, and the choice of what to shed, for one tick.
 fn Observer.check_tick(edit self, arrivals: [Arrival], happened: [Event], rules: Policy) {
   for event in happened {
     if event.change is :admitted(reported) {
@@ -201,7 +201,7 @@ fn sort_key(arrivals: [Arrival], ticket: Int, rules: Policy) -> (Bool, Int, Int)
   (true, 0, ticket)
 }
 
-// Rules 10 and 11. The forecast goes by type, so another of the admitted one's type is welcome too,
+// Rule 10. The forecast goes by type, so another of the admitted one's type is welcome too,
 // unless it was shed.
 fn check_picks(arrivals: [Arrival], history: [Event], rules: Policy) {
   var waiting = Set<Int>(), shed = Set<Int>(), overtaken = List.filled(arrivals.size, 0)
@@ -304,7 +304,7 @@ test "soonest first changes nothing without deadlines, or without overtakes" (
 
 type CrowdSize = Int where 0 <= it <= 100
 
-// Rule 14. Each transaction of the rush has a type of its own, so its collisions can be told apart.
+// Rule 13. Each transaction of the rush has a type of its own, so its collisions can be told apart.
 // A trusted crowd shares their keys, so that some waits are only sampled.
 test "no two types have more collisions than meetings" (seed: Int, crowd_size: CrowdSize) {
   (calm, crowd) =
