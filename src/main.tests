@@ -1206,3 +1206,203 @@ test "types that deadlock collide as often as types that only wait" with scenari
     expect row(run_command("compare -", input: input).stdout, "a with b") == [46.9]
   })
 }
+
+test "over the limit, one that holds another up is shed, and its write isn't seen" with scenarios {
+  input = """
+    0 housing ann: add hall/elm 1; work 9
+    0 housing bo: set room/bo Elm 14; add hall/elm 1
+    0 id cy: work 2; read room/bo
+    """
+
+  expected = """
+    0 ann arrived (housing)
+    0 bo arrived (housing)
+    0 cy arrived (id)
+    0 ann admitted (0 of 0 locks blocked)
+    0 bo admitted (0 of 1 locks blocked)
+    0 cy admitted (0 of 2 locks blocked)
+    1 bo blocked on hall/elm
+    2 cy blocked on room/bo
+    2 bo shed (overload)
+    2 cy unblocked
+    3 cy committed (read no room/bo)
+    10 ann committed
+    10 bo admitted (0 of 0 locks blocked)
+    12 bo committed
+    committed                        3
+    rolled back                      0
+    all ended by tick               12
+    mean wait in line              2.7
+    mean wait for locks            0.3
+    mean time from arrival to end  8.3
+      median                        10
+      95th percentile               12
+      longest                       12
+    mean blocked share, %          6.3
+    postponed on arrival             0
+    shed for overload                1
+    shed for deadlock                0
+
+    types that collide    per 100 meetings
+    housing with housing              22.2
+    housing with id                   20.0
+
+    """
+
+  expect_output("run db - --trace", input, expected)
+}
+
+test "a rerun tries rolled-back work against the later records" with scenarios {
+  input = """
+    0 fees pay: set paid/ann yes; require cash/ann >= 10; add cash/ann -10; delete cash/hold
+    5 fees fund: add cash/ann 10; set cash/hold 1
+    """
+
+  first_output = """
+    0 pay arrived (fees)
+    0 pay admitted (0 of 0 locks blocked)
+    1 pay rolled back (require cash/ann >= 10: the requirement isn't met)
+    5 fund arrived (fees)
+    5 fund admitted (0 of 0 locks blocked)
+    7 fund committed
+    committed                        1
+    rolled back                      1
+    all ended by tick                7
+    mean wait in line              0.0
+    mean wait for locks            0.0
+    mean time from arrival to end  1.5
+      median                         1
+      95th percentile                2
+      longest                        2
+    mean blocked share, %          0.0
+    postponed on arrival             0
+    shed for overload                0
+    shed for deadlock                0
+
+    """
+
+  second_output = """
+    skipping 1 already committed
+    0 pay arrived (fees)
+    0 pay admitted (0 of 0 locks blocked)
+    4 pay committed
+    committed                        1
+    rolled back                      0
+    all ended by tick                4
+    mean wait in line              0.0
+    mean wait for locks            0.0
+    mean time from arrival to end  4.0
+      median                         4
+      95th percentile                4
+      longest                        4
+    mean blocked share, %          0.0
+    postponed on arrival             0
+    shed for overload                0
+    shed for deadlock                0
+
+    """
+
+  with_tool(() => {
+    expect run_command("run db - --trace", input: input)
+      == CommandResult { stdout: first_output, stderr: creation_notice }
+    expect run_command("run db - --trace", input: input) == CommandResult { stdout: second_output }
+
+    // The second line is refused, so the first doesn't run either.
+    changed = "0 fees gift: add cash/bo 5\n1 fees fund: add cash/ann 99\n"
+    expect run_command("run db -", input: changed) == CommandResult {
+      exit_code: 2,
+      stderr: "pileup: fund has already committed, with other steps\n",
+    }
+
+    expect run_command("show db --prefix cash/") == CommandResult { stdout: "cash/ann 0\n" }
+  })
+}
+
+test "--soonest-first passes nobody more often than --overtakes allows" with scenarios {
+  input = """
+    0 id ann: work 1
+    0 id bo within 9: work 1
+    0 id cy within 8: work 1
+    0 id di within 7: work 1
+    """
+
+  expected = """
+    0 ann arrived (id)
+    0 bo arrived (id)
+    0 cy arrived (id)
+    0 di arrived (id)
+    0 di admitted (0 of 0 locks blocked)
+    0 ann admitted (0 of 0 locks blocked)
+    0 bo admitted (0 of 0 locks blocked)
+    0 cy admitted (0 of 0 locks blocked)
+    1 ann committed
+    1 bo committed
+    1 cy committed
+    1 di committed
+    committed                        4
+    rolled back                      0
+    expired                          0
+    all ended by tick                1
+    mean wait in line              0.0
+    mean wait for locks            0.0
+    mean time from arrival to end  1.0
+      median                         1
+      95th percentile                1
+      longest                        1
+    mean blocked share, %            -
+    postponed on arrival             0
+    shed for overload                0
+    shed for deadlock                0
+
+    """
+
+  expect_output("run db - --trace --soonest-first --overtakes 1", input, expected)
+}
+
+test "unknown work starts nine at a time, so a tenth can expire with no lock held" with scenarios {
+  input = """
+    0 report r0: work 1000
+    0 report r1: work 1000
+    0 report r2: work 1000
+    0 report r3: work 1000
+    0 report r4: work 1000
+    0 report r5: work 1000
+    0 report r6: work 1000
+    0 report r7: work 1000
+    0 report r8: work 1000
+    1 id ann within 100: set card/ann 1
+    """
+
+  expected = """
+                                   admission control  admit everyone
+    committed                                      9              10
+    rolled back                                    0               0
+    expired                                        1               0
+      id                                           1               0
+    all ended by tick                           1000            1000
+    mean wait in line                           10.0             0.0
+    mean wait for locks                          0.0             0.0
+    mean time from arrival to end              910.0           900.1
+      median                                    1000            1000
+      95th percentile                           1000            1000
+      longest                                   1000            1000
+    mean blocked share, %                          -             0.0
+    postponed on arrival                           1               0
+    shed for overload                              0               0
+    shed for deadlock                              0               0
+    committed by tick 250                          0               1
+    committed by tick 500                          0               1
+    committed by tick 750                          0               1
+    committed by tick 1000                         9              10
+
+    """
+
+  expect_output("compare -", input, expected)
+}
+
+test "compare doesn't take a missing database for an empty one" with scenarios {
+  with_tool(() => {
+    expect run_command("compare - --from nowhere", input: "0 id ann: work 1\n")
+      == CommandResult { exit_code: 1, stderr: missing_message }
+  })
+}
