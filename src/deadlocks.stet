@@ -1,5 +1,11 @@
 // The lock table's search for deadlocks.
+//
+// One wait can close several rings, and the first that's found decides who is shed. So the order of
+// the search, with both of these numbers, can change a run's outcome and not just its speed.
 part of locks
+
+const first_budget = 64
+const max_holders_in_order = 16
 
 // A ring of waits. Each of `readers` waits in it for the first writer ahead of it. Once that one is
 // shed, the next takes its place, so the ring needn't be searched for again.
@@ -32,7 +38,7 @@ fn Locks.ring_of_holders(edit self, ticket: Ticket) -> List<Ticket>? {
 
   // Either search settles it, if it ends within its budget. So a crowd or a long chain on one side
   // costs no more than what's on the other.
-  var budget = 64
+  var budget = first_budget
   loop {
     for way in Way.all {
       var search = Search.new(ticket, budget)
@@ -60,7 +66,10 @@ fn Locks.follow_ahead(edit self, edit search: Search) -> Ticket? {
     (key, _) = @owners[waiter].awaited else continue
     lock = @by_key[key]
     if waiter != search.start and lock.holders.has(search.start) { return waiter }
-    if lock.holders.size <= few {
+
+    // The last one reached is followed first. That's the last in the lock's own order or, in a
+    // crowd, the earliest arrival of the blocked holders that the budget covers.
+    if lock.holders.size <= max_holders_in_order {
       for holder in lock.holders { search.reach(holder, waiter) }
     } else if search.seen_keys.add(key) {
       for holder in @blocked_holders(key, search.budget) { search.reach(holder, waiter) }
@@ -121,7 +130,7 @@ type Search {
 
 fn Search.new(start: Ticket, budget: Int) -> Search {
   var search = Search { start, budget, pending: [start] }
-  search.reached_from.reserve(few)
+  search.reached_from.reserve(max_holders_in_order)
   search
 }
 

@@ -112,6 +112,15 @@ test "after a crowd has piled up, the next one is held back" {
   expect admitted.count(line => line.starts_with("9000 ")) == 2
 }
 
+// The writer closes two rings at once, one with a and one with b.
+test "the number of a key's holders decides which of two deadlocks is broken first" {
+  (holders, order) = each((16, ["b", "a"]), (17, ["a", "b"]))
+  var text = "100 t writer: set own 1; work 3; set hall 1\n"
+  for name in ["a", "b"] { text.add("100 t {name}: read hall; read own\n") }
+  for number in 2..holders { text.add("100 t r{number}: read hall; work 9\n") }
+  expect at_tick(104, text).filter_map(line => line.strip_suffix(" shed (deadlock)")) == order
+}
+
 type CrowdSize = Int where 150 <= it <= 400
 type KeyCount = Int where 1 <= it <= 6
 

@@ -8,7 +8,8 @@ import ./script { Ticket }
 import ./search { count_ahead }
 import ./shortlists { Shortlists }
 
-// It's quicker to look through this many keys or holders than to use a shortlist.
+// It's quicker to look through this many keys or holders than to use a shortlist. The answer is the
+// same either way.
 const few = 16
 
 pub type Mode = shared | exclusive
