@@ -63,7 +63,7 @@ fn Locks.follow(edit self, way: Way, edit search: Search) -> Ticket? {
 // Follows those that the start waits for, to one that waits for the start.
 fn Locks.follow_ahead(edit self, edit search: Search) -> Ticket? {
   while search.pending.pop() is some(waiter) {
-    (key, _) = @owners[waiter].awaited else continue
+    key = (@wait_of(waiter) else continue).key
     lock = @by_key[key]
     if waiter != search.start and lock.holders.has(search.start) { return waiter }
 
@@ -82,7 +82,7 @@ fn Locks.follow_ahead(edit self, edit search: Search) -> Ticket? {
 // Follows those that wait for the start, to one that the start waits for.
 fn Locks.follow_behind(edit self, edit search: Search) -> Ticket? {
   @update_shortlists()
-  (awaited, _) = copy try @owners[search.start].awaited
+  awaited = copy (try @wait_of(search.start)).key
   forerunner = @forerunner(search.start, awaited)
   while search.pending.pop() is some(holder) {
     if holder != search.start and @owners[holder].keys.has(awaited) { return holder }
@@ -113,8 +113,8 @@ fn Locks.forerunner(self, ticket: Ticket, key: Str) -> Ticket? {
 // Finds another reader that waits, as this one does, to write the key that they share. Such waiters
 // are at the front of the queue.
 fn Locks.fellow_upgrader(self, ticket: Ticket) -> Ticket? {
-  (key, _) = try @owners.get(ticket)?.awaited
-  lock = @by_key[key]
+  wait = try @wait_of(ticket)
+  lock = @by_key[wait.key]
   other = (try lock.waiters.get(1)).ticket
   if lock.waiters[0].ticket == ticket and lock.holders.has(other) { other } else { none }
 }

@@ -66,12 +66,25 @@ fn Lock.grant_next(edit self) -> Ticket? {
   request.ticket
 }
 
+// A request that's in a lock's queue.
+type Wait {
+  key: Text,
+  mode: Mode,
+  number: Int,       // waits are numbered from 1, in the order that they begin
+  is_upgrade: Bool,  // whether the waiter already holds the key, to read it
+}
+
+// Places rise along a queue, so a waiter can be found without a scan. An upgrade joins at the
+// front, and any other wait at the back.
+fn Wait.place(self) -> Int {
+  if @is_upgrade { -@number } else { @number }
+}
+
 // What one transaction holds, and what it's blocked on.
 type Owner {
   keys: Set<Text> = Set(),
   shortlisted: Size = 0,  // how many of those have been put on the shortlists
-  awaited: (Text, Mode)? = none,
-  rank: Int = 0,  // ranks rise along a lock's queue, so a waiter can be found without a scan
+  awaited: Wait? = none,
   // For each key that it read and then asked to write, how many waits had begun by then.
   upgrades: Map<Text, Int> = Map(),
 }
@@ -81,8 +94,8 @@ fn Owner.note_grant(edit self, key: Str, edit load: Load) {
   if @keys.add(key) { load.held += 1 }
 }
 
-fn Owner.note_wait(edit self, key: Str, mode: Mode, edit load: Load) {
-  @awaited = (key, mode)
+fn Owner.note_wait(edit self, take wait: Wait, edit load: Load) {
+  @awaited = wait
   load.blocked += @keys.size
 }
 
@@ -113,7 +126,7 @@ pub type Locks {
     == @owners.values().sum(owner => if owner.awaited is none { 0 } else { owner.keys.size })
   // A transaction is counted for just the locks that it has been granted.
   claim every ticket: Ticket {
-    every key: Text { @lists(ticket, key) == @holds(ticket, key, :shared) }
+    every key: Text { @is_counted_for(ticket, key) == @holds(ticket, key, :shared) }
   }
   // It's counted as blocked just while it's in a lock's queue, where it has only one place.
   claim every ticket: Ticket {
@@ -142,12 +155,12 @@ spec fn Locks.places_in_queue(self, ticket: Ticket, key: Str) -> Int {
   if @by_key.get(key) is some(lock) { lock.places_of(ticket) } else { 0 }
 }
 
-spec fn Locks.lists(self, ticket: Ticket, key: Str) -> Bool {
+spec fn Locks.is_counted_for(self, ticket: Ticket, key: Str) -> Bool {
   @owners.get(ticket) is some(owner) and owner.keys.has(key)
 }
 
 spec fn Locks.awaits(self, ticket: Ticket, key: Str) -> Bool {
-  @owners.get(ticket) is some(owner) and owner.awaited is some((awaited, _)) and awaited == key
+  @owners.get(ticket) is some(owner) and owner.awaited is some(wait) and wait.key == key
 }
 
 pub fn Locks.new() -> Locks { Locks {} }
@@ -162,30 +175,17 @@ pub fn Locks.acquire(edit self, ticket: Ticket, key: Str, mode: Mode) -> Bool {
   if owner.awaited is not none { panic("a blocked transaction takes no steps") }
 
   edit lock = @by_key.get_or_insert(key, Lock {})
-  if mode is :exclusive and lock.mode is :shared and lock.holders.has(ticket) {
-    owner.upgrades[key] = @waits
-  }
-
-  is_granted = lock.request(Request { ticket, mode })
-  if is_granted {
+  is_upgrade = mode is :exclusive and lock.mode is :shared and lock.holders.has(ticket)
+  if is_upgrade { owner.upgrades[key] = @waits }
+  if lock.request(Request { ticket, mode }) {
     owner.note_grant(key, edit @load)
-  } else {
-    owner.note_wait(key, mode, edit @load)
+    return true
   }
 
-  if not is_granted {
-    @assign_rank(ticket, key)
-    @note_contest(ticket, key)
-  }
-
-  is_granted
-}
-
-// The waiter has just joined the key's queue, at one end or the other. Its rank is the number of
-// its wait, which is negated at the front.
-fn Locks.assign_rank(edit self, waiter: Ticket, key: Str) {
   @waits += 1
-  @owners[waiter].rank = if @by_key[key].waiters[0].ticket == waiter { -@waits } else { @waits }
+  owner.note_wait(Wait { key, mode, number: @waits, is_upgrade }, edit @load)
+  @note_contest(ticket, key)
+  false
 }
 
 // A transaction only starts to obstruct when it blocks, or when a key that it holds gets a waiter.
@@ -205,8 +205,8 @@ fn Locks.note_contest(edit self, waiter: Ticket, key: Str) {
 fn Locks.update_shortlists(edit self) {
   for waiter in replace(edit @unlisted, Set()) {
     owner = @owners.get(waiter) else continue
-    (key, _) = owner.awaited else continue
-    @obstructing_waiters.add(key, waiter)
+    wait = owner.awaited else continue
+    @obstructing_waiters.add(wait.key, waiter)
     for position in owner.shortlisted..owner.keys.size {
       held = owner.keys.key_at(position)
       @wanted_keys.add(waiter, held)
@@ -317,16 +317,18 @@ fn Locks.leave_queue(edit self, ticket: Ticket) -> Text? {
   claim every holder: Ticket { @keeps_locks_of(holder, old self) }
 
   edit owner = @owners.get(ticket) else return none
-  (key, _) = try owner.awaited.take()
+  wait = try owner.awaited.take()
   @load.blocked -= owner.keys.size
 
-  rank = owner.rank
-  edit waiters = @by_key[key].waiters
-  position = count_ahead(waiters, waiter => @owners[waiter.ticket].rank < rank)
-  if waiters[position].ticket != ticket { panic("a queue is in order of rank") }
+  edit waiters = @by_key[wait.key].waiters
+  position = count_ahead(waiters, waiter => {
+    @owners[waiter.ticket].awaited is some(other) and other.place() < wait.place()
+  })
+
+  if waiters[position].ticket != ticket { panic("a queue is in order of place") }
   waiters.remove(position)
-  @obstructing_waiters.remove(key, ticket)
-  key
+  @obstructing_waiters.remove(wait.key, ticket)
+  wait.key
 }
 
 fn Locks.pass_on(edit self, key: Str, edit unblocked: List<Ticket>) {
@@ -354,6 +356,8 @@ fn Locks.grant_next(edit self, key: Str) -> Ticket? {
   @obstructing_waiters.remove(key, ticket)
   ticket
 }
+
+fn Locks.wait_of(self, ticket: Ticket) -> read Wait? { try (try @owners.get(ticket)).awaited }
 
 pub fn Locks.is_blocked(self, ticket: Ticket) -> Bool {
   @owners.get(ticket) is some(owner) and owner.awaited is not none
@@ -393,16 +397,17 @@ pub fn Locks.latest_obstructor(edit self) -> Ticket? {
 // with. Returns the first of them.
 pub fn Locks.first_rival(self, ticket: Ticket) -> Ticket? {
   if @writer_ahead_of(ticket) is some(writer) { return writer }
-  (key, _) = try @owners.get(ticket)?.awaited
-  holders = @by_key[key].holders
+  wait = try @wait_of(ticket)
+  holders = @by_key[wait.key].holders
   holders.key_at(if holders.key_at(0) == ticket { 1 } else { 0 })
 }
 
 // A reader that could join the holders only waits because a writer is at the front of the queue.
 // Returns that writer, or none if this isn't such a reader.
 fn Locks.writer_ahead_of(self, ticket: Ticket) -> Ticket? {
-  some((key, :shared)) = @owners.get(ticket)?.awaited else return none
-  lock = @by_key[key]
+  wait = try @wait_of(ticket)
+  if wait.mode is :exclusive { return none }
+  lock = @by_key[wait.key]
   if lock.mode is :shared { lock.waiters[0].ticket } else { none }
 }
 
@@ -412,10 +417,10 @@ pub data Rival { ticket: Ticket, stands_for: Size }
 // as theirs. So that a pileup doesn't make every wait slow, it looks at no more than `most` holders
 // and `most` waiters, who stand for the rest.
 pub fn Locks.sample_rivals(self, ticket: Ticket, most: Size) -> List<Rival> {
-  (key, mode) = @owners.get(ticket)?.awaited else return []
-  lock = @by_key[key]
+  wait = @wait_of(ticket) else return []
+  lock = @by_key[wait.key]
   var rivals = List<Rival>()
-  if conflicts(lock.mode, mode) {
+  if conflicts(lock.mode, wait.mode) {
     sample(lock.holders.size, most, ticket, (position, stands_for) => {
       holder = lock.holders.key_at(position)
       if holder != ticket and not @blocked_behind(holder, ticket) {
@@ -424,12 +429,12 @@ pub fn Locks.sample_rivals(self, ticket: Ticket, most: Size) -> List<Rival> {
     })
   }
 
-  // A holder has joined the queue at the front, and anyone else at the back.
-  ahead = if lock.holders.has(ticket) { 0 } else { lock.waiters.size - 1 }
+  // An upgrade has joined the queue at the front, and any other wait at the back.
+  ahead = if wait.is_upgrade { 0 } else { lock.waiters.size - 1 }
   sample(ahead, most, ticket, (position, stands_for) => {
     waiter = lock.waiters[position]
-    is_counted = conflicts(lock.mode, mode) and lock.holders.has(waiter.ticket)
-    if conflicts(waiter.mode, mode) and not is_counted {
+    is_counted = conflicts(lock.mode, wait.mode) and lock.holders.has(waiter.ticket)
+    if conflicts(waiter.mode, wait.mode) and not is_counted {
       rivals.push(Rival { ticket: waiter.ticket, stands_for })
     }
   })
@@ -440,13 +445,13 @@ pub fn Locks.sample_rivals(self, ticket: Ticket, most: Size) -> List<Rival> {
 // Whether the waiter is blocked, and `rival`, which has taken a step since, was a rival when it
 // blocked. No wait is granted while a rival is running, so their earlier waits needn't be kept.
 fn Locks.blocked_behind(self, waiter: Ticket, rival: Ticket) -> Bool {
-  (key, mode) = @owners[waiter].awaited else return false
-  lock = @by_key[key]
-  if not (lock.holders.has(rival) and conflicts(lock.mode, mode)) { return false }
+  wait = @wait_of(waiter) else return false
+  lock = @by_key[wait.key]
+  if not (lock.holders.has(rival) and conflicts(lock.mode, wait.mode)) { return false }
 
   // A reader's rivals don't include a holder that only asked to write after the reader blocked.
-  if mode is :shared and @owners[rival].upgrades.get(key) is some(waits) {
-    return waits < @owners[waiter].rank.abs()
+  if wait.mode is :shared and @owners[rival].upgrades.get(wait.key) is some(waits) {
+    return waits < wait.number
   }
 
   true

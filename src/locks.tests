@@ -227,7 +227,7 @@ test "what's set aside is found again, however long transactions come and go" (s
     if rng.below(4) > 0 { continue }
     obstructors = locks.owners.keys().filter(holder => {
       locks.is_blocked(holder) and locks.owners.any((other, owner) => {
-        other != holder and owner.awaited is some((key, _)) and locks.owners[holder].keys.has(key)
+        other != holder and owner.awaited is some(wait) and locks.owners[holder].keys.has(wait.key)
       })
     })
 
