@@ -113,38 +113,38 @@ type Action =
 
 data Grant { ticket: Ticket, key: FewKeys, mode: Mode }
 
-// The model learns of grants only from what the calls return.
+// A model of the table, which learns of grants only from what the calls return.
+data Ledger { granted: List<Grant> = [], waiting: List<Grant> = [] }
+
+fn Ledger.note_request(edit self, grant: Grant, is_granted: Bool) {
+  expect is_granted or not @granted.has(grant)
+  if is_granted { @granted.push(grant) } else { @waiting.push(grant) }
+}
+
+fn Ledger.note_release(edit self, released: [Ticket], unblocked: [Ticket]) {
+  expect not unblocked.any(ticket => released.has(ticket))
+  @granted.retain(grant => not released.has(grant.ticket))
+  @granted.extend(@waiting.filter(grant => unblocked.has(grant.ticket)))
+  @waiting.retain(grant => not released.has(grant.ticket) and not unblocked.has(grant.ticket))
+}
+
 test "grants never conflict, and the load and the obstructor match a plain count" (
   actions: List<Action>,
 ) {
-  var locks = Locks.new(), granted = List<Grant>(), waiting = List<Grant>()
+  var locks = Locks.new(), ledger = Ledger {}
   for action in actions {
-    var released = List<Ticket>(), unblocked = List<Ticket>()
     match action {
       :acquire(ticket, key, mode) => {
-        if waiting.any(other => other.ticket == ticket) { continue }
-        grant = Grant { ticket, key, mode }
-        if locks.acquire(ticket, key.name, mode) {
-          granted.push(grant)
-        } else {
-          waiting.push(grant)
-        }
+        if ledger.waiting.any(other => other.ticket == ticket) { continue }
+        ledger.note_request(Grant { ticket, key, mode }, locks.acquire(ticket, key.name, mode))
       }
-      :release(ticket) => {
-        released = [ticket]
-        unblocked = locks.release(ticket)
-      }
+      :release(ticket) => ledger.note_release([ticket], locks.release(ticket))
       :release_together(first, second) => {
-        released = [first, second]
-        unblocked = locks.release_together(released)
+        ledger.note_release([first, second], locks.release_together([first, second]))
       }
     }
 
-    expect not unblocked.any(ticket => released.has(ticket))
-    granted.retain(grant => not released.has(grant.ticket))
-    granted.extend(waiting.filter(grant => unblocked.has(grant.ticket)))
-    waiting.retain(grant => not released.has(grant.ticket) and not granted.has(grant))
-
+    Ledger { granted, waiting } = ledger
     for writer in granted.filter(grant => grant.mode is :exclusive) {
       expect granted.all(other => other.key != writer.key or other.ticket == writer.ticket)
     }
@@ -242,24 +242,21 @@ test "what's set aside is found again, however long transactions come and go" (s
 // Each waiter names all that it waits behind, but for those that it has already collided with.
 test "two that keep running are rivals once, whichever waits first" (seed: Int) {
   var rng = random.new(seed), locks = Locks.new(), collided = Set<(Ticket, Ticket)>()
-  var granted = List<Grant>(), waiting = List<Grant>()
+  var ledger = Ledger {}
   for _ in 0..300 {
     ticket = rng.below(5)
     if rng.below(6) == 0 {
-      unblocked = locks.release(ticket)
-      granted.retain(grant => grant.ticket != ticket)
-      granted.extend(waiting.filter(grant => unblocked.has(grant.ticket)))
-      waiting.retain(grant => grant.ticket != ticket and not unblocked.has(grant.ticket))
+      ledger.note_release([ticket], locks.release(ticket))
       collided.retain(pair => pair.0 != ticket and pair.1 != ticket)
     }
 
     if locks.is_blocked(ticket) { continue }
     grant = Grant { ticket, key: FewKeys.all[rng.below(3)], mode: Mode.all[rng.below(3) / 2] }
-    if locks.acquire(ticket, grant.key.name, grant.mode) {
-      granted.push(grant)
-      continue
-    }
+    is_granted = locks.acquire(ticket, grant.key.name, grant.mode)
+    ledger.note_request(grant, is_granted)
+    if is_granted { continue }
 
+    Ledger { granted, waiting } = ledger
     is_holder = granted.any(other => other.ticket == ticket and other.key == grant.key)
     var rivals = List<Ticket>()
     for other in granted + waiting.filter(_ => not is_holder) {
@@ -270,6 +267,5 @@ test "two that keep running are rivals once, whichever waits first" (seed: Int) 
     }
 
     expect locks.all_rivals(ticket).sorted() == rivals.sorted()
-    waiting.push(grant)
   }
 }
