@@ -7,6 +7,7 @@ import ./line { Line }
 import ./locks { Load, Locks, Mode }
 import ./policy { Policy }
 import ./records { Draft, Records, Refusal }
+import ./rivals { first_rival, sample_rivals }
 import ./script { Arrival, Step, Ticket, Ticks, total_ticks }
 import ./serial { after_events, after_steps, has_serial_writes }
 import ./timers { Timers }
@@ -398,7 +399,7 @@ fn Engine.perform(edit self, ticket: Ticket) fails Refusal {
 fn Engine.block(edit self, ticket: Ticket, key: Str) {
   @report(ticket, :blocked(key))
   if @policy.avoids_collisions {
-    for rival in @locks.sample_rivals(ticket, max_rivals) {
+    for rival in sample_rivals(@locks, ticket, max_rivals) {
       @forecast.note_collisions(
         @arrivals[ticket].kind,
         @arrivals[rival.ticket].kind,
@@ -459,7 +460,7 @@ fn Engine.shed(edit self, ticket: Ticket, cause: ShedCause) {
   claim @line.waiting.has(ticket) and @line.overtaken == old @line.overtaken
 
   // If it came back at once, it would only meet the same rival again.
-  if @policy.avoids_collisions and @locks.first_rival(ticket) is some(rival) {
+  if @policy.avoids_collisions and first_rival(@locks, ticket) is some(rival) {
     @giving_way[ticket] = rival
   }
 

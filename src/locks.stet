@@ -2,7 +2,6 @@
 // one.
 part deadlocks
 
-import random
 import sorted { SortedSet }
 import ./script { Ticket }
 import ./search { count_ahead }
@@ -14,12 +13,16 @@ const few = 16
 
 pub type Mode = shared | exclusive
 
-fn conflicts(a: Mode, b: Mode) -> Bool { a is :exclusive or b is :exclusive }
+pub fn conflicts(a: Mode, b: Mode) -> Bool { a is :exclusive or b is :exclusive }
 
-data Request { ticket: Ticket, mode: Mode }
+pub data Request { ticket: Ticket, mode: Mode }
 
 // The lock on one key. Its waiters are served in order, so readers can't starve a writer.
-type Lock { mode: Mode = :shared, holders: Set<Ticket> = Set(), waiters: Deque<Request> = Deque() }
+pub type Lock {
+  pub readonly mode: Mode = :shared,
+  pub readonly holders: Set<Ticket> = Set(),
+  pub readonly waiters: Deque<Request> = Deque(),
+}
   // A writer never shares its lock.
   claim @mode is :shared or @holders.size <= 1
 
@@ -67,7 +70,7 @@ fn Lock.grant_next(edit self) -> Ticket? {
 }
 
 // A request that's in a lock's queue.
-type Wait {
+pub data Wait {
   key: Text,
   mode: Mode,
   number: Int,       // waits are numbered from 1, in the order that they begin
@@ -104,7 +107,7 @@ fn Owner.note_wait(edit self, take wait: Wait, edit load: Load) {
 pub data Load { held: Int = 0, blocked: Int = 0 }
 
 pub type Locks {
-  by_key: Map<Text, Lock> = Map(),
+  pub readonly by_key: Map<Text, Lock> = Map(),  // just the keys that somebody holds
   // For each blocked transaction, the keys that it holds and that another waits for.
   wanted_keys: Shortlists<Ticket, Text> = Shortlists.new(),
   // For each shared key, its holders that are blocked.
@@ -357,7 +360,7 @@ fn Locks.grant_next(edit self, key: Str) -> Ticket? {
   ticket
 }
 
-fn Locks.wait_of(self, ticket: Ticket) -> read Wait? { try (try @owners.get(ticket)).awaited }
+pub fn Locks.wait_of(self, ticket: Ticket) -> read Wait? { try (try @owners.get(ticket)).awaited }
 
 pub fn Locks.is_blocked(self, ticket: Ticket) -> Bool {
   @owners.get(ticket) is some(owner) and owner.awaited is not none
@@ -393,78 +396,16 @@ pub fn Locks.latest_obstructor(edit self) -> Ticket? {
   }
 }
 
-// A blocked transaction's rivals are the holders and the earlier waiters that its request conflicts
-// with. Returns the first of them.
-pub fn Locks.first_rival(self, ticket: Ticket) -> Ticket? {
-  if @writer_ahead_of(ticket) is some(writer) { return writer }
-  wait = try @wait_of(ticket)
-  holders = @by_key[wait.key].holders
-  holders.key_at(if holders.key_at(0) == ticket { 1 } else { 0 })
-}
-
 // A reader that could join the holders only waits because a writer is at the front of the queue.
 // Returns that writer, or none if this isn't such a reader.
-fn Locks.writer_ahead_of(self, ticket: Ticket) -> Ticket? {
+pub fn Locks.writer_ahead_of(self, ticket: Ticket) -> Ticket? {
   wait = try @wait_of(ticket)
   if wait.mode is :exclusive { return none }
   lock = @by_key[wait.key]
   if lock.mode is :shared { lock.waiters[0].ticket } else { none }
 }
 
-pub data Rival { ticket: Ticket, stands_for: Size }
-
-// Returns the rivals of a transaction that has just blocked, except those that have already had it
-// as theirs. So that a pileup doesn't make every wait slow, it looks at no more than `most` holders
-// and `most` waiters, who stand for the rest.
-pub fn Locks.sample_rivals(self, ticket: Ticket, most: Size) -> List<Rival> {
-  wait = @wait_of(ticket) else return []
-  lock = @by_key[wait.key]
-  var rivals = List<Rival>()
-  if conflicts(lock.mode, wait.mode) {
-    sample(lock.holders.size, most, ticket, (position, stands_for) => {
-      holder = lock.holders.key_at(position)
-      if holder != ticket and not @blocked_behind(holder, ticket) {
-        rivals.push(Rival { ticket: holder, stands_for })
-      }
-    })
-  }
-
-  // An upgrade has joined the queue at the front, and any other wait at the back.
-  ahead = if wait.is_upgrade { 0 } else { lock.waiters.size - 1 }
-  sample(ahead, most, ticket, (position, stands_for) => {
-    waiter = lock.waiters[position]
-    is_counted = conflicts(lock.mode, wait.mode) and lock.holders.has(waiter.ticket)
-    if conflicts(waiter.mode, wait.mode) and not is_counted {
-      rivals.push(Rival { ticket: waiter.ticket, stands_for })
-    }
-  })
-
-  rivals
-}
-
-// Whether the waiter is blocked, and `rival`, which has taken a step since, was a rival when it
-// blocked. No wait is granted while a rival is running, so their earlier waits needn't be kept.
-fn Locks.blocked_behind(self, waiter: Ticket, rival: Ticket) -> Bool {
-  wait = @wait_of(waiter) else return false
-  lock = @by_key[wait.key]
-  if not (lock.holders.has(rival) and conflicts(lock.mode, wait.mode)) { return false }
-
-  // A reader's rivals don't include a holder that only asked to write after the reader blocked.
-  if wait.mode is :shared and @owners[rival].upgrades.get(wait.key) is some(waits) {
-    return waits < wait.number
-  }
-
-  true
-}
-
-// Cuts 0..size into at most `most` parts, and passes on a position in each, with the part's size.
-// The positions are drawn, since even steps could keep in time with a pattern in the script.
-fn sample(size: Size, most: Size, seed: Int, visit: fn(Size, Size)) {
-  var rng = random.new(seed)
-  parts = min(size, most)
-  for index in 0..parts {
-    start = size * index / parts
-    length = size * (index + 1) / parts - start
-    visit(start + rng.below(length), length)
-  }
+// Whether the holder had only read the key when this wait began, and has asked to write it since.
+pub fn Locks.upgraded_during(self, holder: Ticket, wait: Wait) -> Bool {
+  @owners[holder].upgrades.get(wait.key) is some(waits_begun) and waits_begun >= wait.number
 }

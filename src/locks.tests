@@ -1,18 +1,10 @@
 import random
 
-fn Locks.all_rivals(self, ticket: Ticket) -> List<Ticket> {
-  @sample_rivals(ticket, 9).map(rival => rival.ticket)
-}
-
 test "readers share a lock, and a later one doesn't pass a waiting writer" {
   var locks = Locks.new()
   expect locks.acquire(0, "k", :shared) and locks.acquire(1, "k", :shared)
   expect not locks.acquire(2, "k", :exclusive)
-  expect locks.all_rivals(2) == [0, 1] and locks.all_rivals(0) == []
-  expect locks.sample_rivals(2, 1).map(rival => rival.stands_for) == [2]
   expect not locks.acquire(3, "k", :shared) and not locks.acquire(4, "k", :shared)
-  expect locks.all_rivals(4) == [2]
-  expect locks.first_rival(2) == 0 and locks.first_rival(4) == 2 and locks.first_rival(0) is none
   expect locks.release(0) == []
   expect locks.release(1) == [2]
   expect locks.release(2) == [3, 4]
@@ -39,15 +31,6 @@ test "a reader that starts to write goes ahead of the waiters" {
   expect locks.acquire(0, "k", :shared) and locks.acquire(1, "k", :shared)
   expect not locks.acquire(2, "k", :exclusive) and not locks.acquire(0, "k", :exclusive)
   expect locks.release(1) == [0]
-}
-
-test "a reader that waits to write isn't its own rival, and counts once as another's" {
-  var locks = Locks.new()
-  expect locks.acquire(0, "k", :shared) and locks.acquire(1, "k", :shared)
-  expect not locks.acquire(0, "k", :exclusive)
-  expect locks.all_rivals(0) == [1] and locks.first_rival(0) == 1
-  expect not locks.acquire(2, "k", :exclusive) and locks.all_rivals(2) == [0, 1]
-  expect not locks.acquire(3, "k", :shared) and locks.all_rivals(3) == [0, 2]
 }
 
 test "a writer's lock stays exclusive when it reads" {
@@ -104,24 +87,24 @@ test "only a blocked transaction that others wait for is obstructing" {
 }
 
 type FewTickets = Int where 0 <= it < 5
-type FewKeys = a | b | c
+pub type FewKeys = a | b | c
 
 type Action =
   | acquire(FewTickets, FewKeys, Mode)
   | release(FewTickets)
   | release_together(FewTickets, FewTickets)
 
-data Grant { ticket: Ticket, key: FewKeys, mode: Mode }
+pub data Grant { ticket: Ticket, key: FewKeys, mode: Mode }
 
 // A model of the table, which learns of grants only from what the calls return.
-data Ledger { granted: List<Grant> = [], waiting: List<Grant> = [] }
+pub data Ledger { granted: List<Grant> = [], waiting: List<Grant> = [] }
 
-fn Ledger.note_request(edit self, grant: Grant, is_granted: Bool) {
+pub fn Ledger.note_request(edit self, grant: Grant, is_granted: Bool) {
   expect is_granted or not @granted.has(grant)
   if is_granted { @granted.push(grant) } else { @waiting.push(grant) }
 }
 
-fn Ledger.note_release(edit self, released: [Ticket], unblocked: [Ticket]) {
+pub fn Ledger.note_release(edit self, released: [Ticket], unblocked: [Ticket]) {
   expect not unblocked.any(ticket => released.has(ticket))
   @granted.retain(grant => not released.has(grant.ticket))
   @granted.extend(@waiting.filter(grant => unblocked.has(grant.ticket)))
@@ -237,35 +220,4 @@ test "what's set aside is found again, however long transactions come and go" (s
   for ticket in 0..tickets { _ = locks.release(ticket) }
   expect locks.wanted_keys == Shortlists.new()
   expect locks.blocked_readers == Shortlists.new() and locks.obstructing_waiters == Shortlists.new()
-}
-
-// Each waiter names all that it waits behind, but for those that it has already collided with.
-test "two that keep running are rivals once, whichever waits first" (seed: Int) {
-  var rng = random.new(seed), locks = Locks.new(), collided = Set<(Ticket, Ticket)>()
-  var ledger = Ledger {}
-  for _ in 0..300 {
-    ticket = rng.below(5)
-    if rng.below(6) == 0 {
-      ledger.note_release([ticket], locks.release(ticket))
-      collided.retain(pair => pair.0 != ticket and pair.1 != ticket)
-    }
-
-    if locks.is_blocked(ticket) { continue }
-    grant = Grant { ticket, key: FewKeys.all[rng.below(3)], mode: Mode.all[rng.below(3) / 2] }
-    is_granted = locks.acquire(ticket, grant.key.name, grant.mode)
-    ledger.note_request(grant, is_granted)
-    if is_granted { continue }
-
-    Ledger { granted, waiting } = ledger
-    is_holder = granted.any(other => other.ticket == ticket and other.key == grant.key)
-    var rivals = List<Ticket>()
-    for other in granted + waiting.filter(_ => not is_holder) {
-      if other.ticket == ticket or other.key != grant.key { continue }
-      if other.mode is :shared and grant.mode is :shared { continue }
-      pair = (min(ticket, other.ticket), max(ticket, other.ticket))
-      if collided.add(pair) { rivals.push(other.ticket) }
-    }
-
-    expect locks.all_rivals(ticket).sorted() == rivals.sorted()
-  }
 }
