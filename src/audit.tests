@@ -3,7 +3,7 @@
 import ./engine { Engine }
 import ./events { Event }
 import ./locks { Load }
-import ./model { hurried_rush, random_rush, run_alone }
+import ./model { crowded_rush, hurried_rush, random_rush, run_alone }
 import ./policy { Percent, Policy }
 import ./records { Records }
 import ./script { Arrival, Step }
@@ -289,6 +289,10 @@ test "any rush keeps the rules, soonest first" (
   (avoids_collisions, gives_up_early) = (each(false, true), each(false, true))
   rules = Policy { limit, max_overtakes, avoids_collisions, gives_up_early, soonest_first: true }
   audit(hurried_rush(seed), rules)
+}
+
+test "any crowded rush keeps the rules" (seed: Int, limit: Percent) {
+  audit(crowded_rush(seed), Policy { limit })
 }
 
 test "soonest first changes nothing without deadlines, or without overtakes" (

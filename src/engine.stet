@@ -1,8 +1,10 @@
 // Runs a script's transactions on the made-up clock, under strict two-phase locking. It uses no
 // files: the caller saves the commits that each tick reports.
 import sorted { SortedSet }
+import ./deadlocks { find_deadlock }
 import ./events { Change, Delay, Event, ShedCause }
 import ./forecast { Forecast }
+import ./holdups { Holdups }
 import ./line { Line }
 import ./locks { Load, Locks, Mode }
 import ./policy { Policy }
@@ -75,6 +77,7 @@ pub type Engine {
   line: Line,
   pub readonly now: Ticks = 0,
   locks: Locks = Locks.new(),
+  holdups: Holdups = Holdups.new(),
   pub readonly forecast: Forecast = Forecast.new(),
   running: Map<Ticket, Attempt> = Map(),
   running_in_order: SortedSet<Ticket> = SortedSet(),
@@ -398,6 +401,7 @@ fn Engine.perform(edit self, ticket: Ticket) fails Refusal {
 
 fn Engine.block(edit self, ticket: Ticket, key: Str) {
   @report(ticket, :blocked(key))
+  @holdups.note_wait(@locks, ticket, key)
   if @policy.avoids_collisions {
     for rival in sample_rivals(@locks, ticket, max_rivals) {
       @forecast.note_collisions(
@@ -409,8 +413,8 @@ fn Engine.block(edit self, ticket: Ticket, key: Str) {
   }
 
   // The latest arrival gives way, so the earliest always gets through.
-  while @locks.find_deadlock(ticket) is some(ring) {
-    while @locks.latest_in(ring) is some(latest) { @shed(latest, :deadlock) }
+  while find_deadlock(@locks, edit @holdups, ticket) is some(ring) {
+    while ring.latest(@locks) is some(latest) { @shed(latest, :deadlock) }
   }
 }
 
@@ -440,7 +444,7 @@ fn Engine.commit(edit self, ticket: Ticket) {
 fn Engine.shed_overload(edit self) -> Bool {
   var has_shed = false
   while @is_over_limit() {
-    ticket = @locks.latest_obstructor() else break
+    ticket = @holdups.latest_obstructor(@locks) else break
     if @running_in_order.first() == ticket { break }
     @shed(ticket, :overload)
     has_shed = true
@@ -536,18 +540,21 @@ fn Engine.stop(edit self, ticket: Ticket) {
   @wake(@locks.release(ticket))
 }
 
+// The caller has to release its locks afterward.
 fn Engine.drop_attempt(edit self, ticket: Ticket) {
   proved require not @line.waiting.has(ticket)
 
   @running.swap_remove(ticket)
   @timers.set(ticket, none)
   _ = @running_in_order.remove(ticket)
+  @holdups.note_stop(@locks, ticket)
   if @policy.avoids_collisions { @forecast.note_stop(@arrivals[ticket].kind) }
 }
 
 fn Engine.wake(edit self, unblocked: [Ticket]) {
   for ticket in unblocked {
     @report(ticket, :unblocked)
+    @holdups.note_unblocked(ticket)
     @turns.push((@now, ticket), is_earlier)
   }
 }

@@ -1,15 +1,7 @@
 // The lock table. A transaction keeps each lock until it ends or is shed, and waits for at most
 // one.
-part deadlocks
-
-import sorted { SortedSet }
 import ./script { Ticket }
 import ./search { count_ahead }
-import ./shortlists { Shortlists }
-
-// It's quicker to look through this many keys or holders than to use a shortlist. The answer is the
-// same either way.
-const few = 16
 
 pub type Mode = shared | exclusive
 
@@ -35,7 +27,7 @@ fn Lock.has_room_for(self, request: Request) -> Bool {
   others == 0 or not conflicts(@mode, request.mode)
 }
 
-fn Lock.is_wanted_from(self, holder: Ticket) -> Bool {
+pub fn Lock.is_wanted_from(self, holder: Ticket) -> Bool {
   @waiters.any(waiter => waiter.ticket != holder)
 }
 
@@ -86,7 +78,6 @@ fn Wait.place(self) -> Int {
 // What one transaction holds, and what it's blocked on.
 type Owner {
   keys: Set<Text> = Set(),
-  shortlisted: Size = 0,  // how many of those have been put on the shortlists
   awaited: Wait? = none,
   // For each key that it read and then asked to write, how many waits had begun by then.
   upgrades: Map<Text, Int> = Map(),
@@ -108,17 +99,6 @@ pub data Load { held: Int = 0, blocked: Int = 0 }
 
 pub type Locks {
   pub readonly by_key: Map<Text, Lock> = Map(),  // just the keys that somebody holds
-  // For each blocked transaction, the keys that it holds and that another waits for.
-  wanted_keys: Shortlists<Ticket, Text> = Shortlists.new(),
-  // For each shared key, its holders that are blocked.
-  blocked_readers: Shortlists<Text, Ticket> = Shortlists.new(),
-  // For each key, its waiters that are obstructing.
-  obstructing_waiters: Shortlists<Text, Ticket> = Shortlists.new(),
-  // Those whose waits aren't on these shortlists yet. Most waits are over before a list is needed.
-  unlisted: Set<Ticket> = Set(),
-  // Everyone who is obstructing is among these, or else holds the key that's paired with a later
-  // one. So finding the latest takes no search of the whole table, or of a crowd of readers.
-  suspects: SortedSet<(Ticket, Text)> = SortedSet(),
   owners: Map<Ticket, Owner> = Map(),
   waits: Int = 0,  // how many have begun
   pub readonly load: Load = Load {},
@@ -187,58 +167,7 @@ pub fn Locks.acquire(edit self, ticket: Ticket, key: Str, mode: Mode) -> Bool {
 
   @waits += 1
   owner.note_wait(Wait { key, mode, number: @waits, is_upgrade }, edit @load)
-  @note_contest(ticket, key)
   false
-}
-
-// A transaction only starts to obstruct when it blocks, or when a key that it holds gets a waiter.
-fn Locks.note_contest(edit self, waiter: Ticket, key: Str) {
-  for holder in @wanted_keys.restore(key) { @obstructing_waiters.restore(holder) }
-  @blocked_readers.restore(waiter)
-  if not @owners[waiter].keys.is_empty() {
-    @unlisted.add(waiter)
-    _ = @suspects.add((waiter, key))
-  }
-
-  // A holder's first other waiter is the second in the queue, if the holder waits there itself.
-  if @by_key[key].waiters.size <= 2 { @suspect_holder_of(key) }
-}
-
-// This has to come before any search of a shortlist.
-fn Locks.update_shortlists(edit self) {
-  for waiter in replace(edit @unlisted, Set()) {
-    owner = @owners.get(waiter) else continue
-    wait = owner.awaited else continue
-    @obstructing_waiters.add(wait.key, waiter)
-    for position in owner.shortlisted..owner.keys.size {
-      held = owner.keys.key_at(position)
-      @wanted_keys.add(waiter, held)
-      if @by_key[held].mode is :shared { @blocked_readers.add(held, waiter) }
-    }
-
-    @owners[waiter].shortlisted = @owners[waiter].keys.size
-  }
-}
-
-// Makes a suspect of the latest arrival that obstructs by holding this key.
-fn Locks.suspect_holder_of(edit self, key: Str) {
-  if not @by_key.has(key) { return }
-
-  // It takes two, since the latest may be the key's only waiter.
-  holders = @blocked_holders(key, 2)
-  holder = holders.first_where(holder => @by_key[key].is_wanted_from(holder)) else return
-  _ = @suspects.add((holder, key))
-}
-
-// The key's holders that are blocked, the latest arrivals first. It may stop once it has `enough`.
-fn Locks.blocked_holders(edit self, key: Str, enough: Int) -> List<Ticket> {
-  holders = @by_key[key].holders
-  if holders.size <= few {
-    return holders.keys().filter(holder => @is_blocked(holder)).sorted_by(holder => -holder)
-  }
-
-  @update_shortlists()
-  @blocked_readers.find(key, enough, reader => @owners[reader].awaited is not none)
 }
 
 // Gives up all that the transaction holds or waits for, and returns those whom that unblocks.
@@ -255,12 +184,6 @@ pub fn Locks.release(edit self, ticket: Ticket) -> List<Ticket> {
   owner = @owners.swap_remove(ticket) else return unblocked
   @load.held -= owner.keys.size
   remove_holder(edit @by_key, ticket, owner.keys)
-  for position in 0..owner.shortlisted {
-    held = owner.keys.key_at(position)
-    @wanted_keys.remove(ticket, held)
-    @blocked_readers.remove(held, ticket)
-  }
-
   for key in owner.keys { @pass_on(key, edit unblocked) }
   unblocked
 }
@@ -330,7 +253,6 @@ fn Locks.leave_queue(edit self, ticket: Ticket) -> Text? {
 
   if waiters[position].ticket != ticket { panic("a queue is in order of place") }
   waiters.remove(position)
-  @obstructing_waiters.remove(wait.key, ticket)
   wait.key
 }
 
@@ -356,7 +278,6 @@ fn Locks.grant_next(edit self, key: Str) -> Ticket? {
 
   ticket = try @by_key[key].grant_next()
   @owners[ticket].note_grant(key, edit @load)
-  @obstructing_waiters.remove(key, ticket)
   ticket
 }
 
@@ -366,35 +287,8 @@ pub fn Locks.is_blocked(self, ticket: Ticket) -> Bool {
   @owners.get(ticket) is some(owner) and owner.awaited is not none
 }
 
-// Whether the transaction is blocked, and yet holds a lock that another is waiting for.
-fn Locks.is_obstructing(edit self, ticket: Ticket) -> Bool {
-  if not @is_blocked(ticket) { return false }
-  keys = @owners[ticket].keys
-  if keys.size <= few { return keys.any(key => @by_key[key].is_wanted_from(ticket)) }
-
-  @update_shortlists()
-  not keys_wanted_from(ticket, 1, edit @wanted_keys, @by_key).is_empty()
-}
-
-// Up to `most` of a blocked transaction's keys that another is waiting for.
-fn keys_wanted_from(
-  holder: Ticket,
-  most: Int,
-  edit wanted_keys: Shortlists<Ticket, Text>,
-  by_key: Map<Text, Lock>,
-) -> List<Text> {
-  wanted_keys.find(holder, most, key => by_key[key].is_wanted_from(holder))
-}
-
-// Returns the latest arrival that is obstructing, and forgets the later suspects.
-pub fn Locks.latest_obstructor(edit self) -> Ticket? {
-  loop {
-    suspect = (try @suspects.last()).0
-    if @is_obstructing(suspect) { return suspect }
-    (_, key) = try @suspects.pop_last()
-    @suspect_holder_of(key)
-  }
-}
+// The keys of a transaction that holds or awaits any, in the order that it got them.
+pub fn Locks.keys_of(self, ticket: Ticket) -> read Set<Text> { @owners[ticket].keys }
 
 // A reader that could join the holders only waits because a writer is at the front of the queue.
 // Returns that writer, or none if this isn't such a reader.

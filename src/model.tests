@@ -40,6 +40,18 @@ pub fn hurried_rush(seed: Int) -> List<Arrival> {
   arrivals
 }
 
+// A hurried rush, in which all but every tenth begin by reading one key. That's often enough
+// readers for the engine to need its shortlists.
+pub fn crowded_rush(seed: Int) -> List<Arrival> {
+  var arrivals = hurried_rush(seed)
+  for index, edit arrival in arrivals {
+    if index % 10 > 0 { arrival.steps = [Step.read("k0"), :work(20)] + arrival.steps }
+    arrival.patience = arrival.patience.map(ticks => ticks + 20)
+  }
+
+  arrivals
+}
+
 // Runs one transaction by itself. Returns what it read, or none if it has to roll back.
 pub fn run_alone(steps: [Step], edit saved: Records) -> List<Entry>? {
   var current = copy saved, reads = List<Entry>()

@@ -1,4 +1,4 @@
-// Lists of the items that may matter, for the lock table's searches.
+// Lists of the items that may matter, for finding who holds whom up.
 //
 // An item that's found not to matter is set aside until it's restored. So however often a list is
 // searched, such an item is only passed over once.
