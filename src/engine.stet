@@ -91,7 +91,7 @@ pub type Engine {
 }
   claim @line.max_overtakes == @policy.max_overtakes
   claim every method { @policy == old @policy and @arrivals == old @arrivals }
-  claim @line.overtaken.size <= @arrivals.size
+  claim @line.arrived() <= @arrivals.size
   claim every ticket, attempt in @running {
     ticket < @arrivals.size and attempt.steps_done <= @arrivals[ticket].steps.size
   }
@@ -126,9 +126,7 @@ pub type Engine {
     has_serial_writes(@events, @arrivals, key, @reported.get(key))
   }
   // Nobody is both running and in line.
-  claim every ticket, _ in @running {
-    ticket < @line.overtaken.size and not @line.waiting.has(ticket)
-  }
+  claim every ticket, _ in @running { ticket < @line.arrived() and not @line.waiting.has(ticket) }
   // The clock never passes the deadline of one that's either, since its timer comes first.
   claim every ticket, _ in @running {
     @timers.get(ticket) == @arrivals[ticket].deadline() and not @arrivals[ticket].is_late_at(@now)
@@ -210,9 +208,14 @@ pub fn Engine.tick(edit self) -> List<Event>? fails ClockOverflow {
   }
 
   @now = time
-  first_new = @line.overtaken.size
+  first_new = @line.arrived()
   while @next_arrival_time() == time { @arrive() }
+
+  // Steps come before expiries, so that work can still commit in its deadline's tick.
   @take_turns()
+
+  // Expiring and shedding both free locks, and whoever gets one takes its step in this tick. Those
+  // steps can free locks in turn, so the share is only judged after them.
   @expire_due()
   @take_turns()
   while @shed_overload() { @take_turns() }
@@ -222,7 +225,7 @@ pub fn Engine.tick(edit self) -> List<Event>? fails ClockOverflow {
   replace(edit @events, [])
 }
 
-fn Engine.next_arrival_time(self) -> Ticks? { @arrivals.get(@line.overtaken.size)?.time }
+fn Engine.next_arrival_time(self) -> Ticks? { @arrivals.get(@line.arrived())?.time }
 
 fn Engine.next_time(self) -> Ticks? {
   sooner(sooner(@turns.peek()?.0, @next_arrival_time()), @timers.next_time())
@@ -352,6 +355,7 @@ fn Engine.admit(edit self, position: Size) -> Ticket {
 
 fn is_earlier(a: Turn, b: Turn) -> Bool { a < b }
 
+// Takes every step that's due now, including those of whoever is unblocked along the way.
 fn Engine.take_turns(edit self) {
   while @turns.peek() is some(turn) and turn.0 == @now {
     ticket = turn.1

@@ -22,12 +22,15 @@ pub fn Line.new(max_overtakes: Size) -> Line {
   Line { max_overtakes }
 }
 
+// How many have arrived so far, which is also the next one's ticket.
+pub fn Line.arrived(self) -> Size { @overtaken.size }
+
 // Gives the next ticket to an arrival, which goes to the back.
 pub fn Line.join(edit self) -> Ticket {
   claim result == old @overtaken.size and @overtaken == old @overtaken + [0]
   claim @waiting.items() == (old @waiting).items() + [result]
 
-  ticket = @overtaken.size
+  ticket = @arrived()
   @overtaken.push(0)
   @waiting.push_back(ticket)
   ticket

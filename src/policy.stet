@@ -7,9 +7,11 @@ pub type Percent = Int where 0 <= it <= 100
 pub data Policy {
   limit: Percent,  // the largest share of the locks that blocked transactions may hold
   max_overtakes: Size = 0,
-  avoids_collisions: Bool = false,  // whether to postpone work that's likely to collide
-  gives_up_early: Bool = false,     // whether work in line expires once it can't finish in time
-  soonest_first: Bool = false,      // whether the line is tried in order of deadline
+  // Whether to learn which types collide, to postpone work that's likely to, and to have shed work
+  // give way to its rival.
+  avoids_collisions: Bool = false,
+  gives_up_early: Bool = false,  // whether work in line expires once it can't finish in time
+  soonest_first: Bool = false,   // whether the line is tried in order of deadline
 }
 
 // No share exceeds 100%, so this holds nobody back.

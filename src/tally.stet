@@ -3,28 +3,26 @@ import ./events { Event }
 import ./locks { Load }
 import ./script { Arrival, Ticks }
 
-type Activity = in_line | working | blocked
+type State = in_line | working | blocked | committed | rolled_back | expired
 
 pub type Visit {
   arrived_at: Ticks,
-  activity: Activity = :in_line,
-  // When the activity began. Once the transaction has ended, it's when that was.
-  pub readonly since: Ticks,
+  state: State = :in_line,
+  since: Ticks,  // when it switched to this state
   pub readonly line_wait: Int = 0,
   pub readonly lock_wait: Int = 0,
-  pub readonly is_committed: Bool = false,
 }
 
 pub fn Visit.total_time(self) -> Int { @since - @arrived_at }
 
-fn Visit.switch_to(edit self, activity: Activity, now: Ticks) {
-  match @activity {
+fn Visit.switch_to(edit self, state: State, now: Ticks) {
+  match @state {
     :in_line => @line_wait += now - @since
     :blocked => @lock_wait += now - @since
-    :working => {}
+    :working | :committed | :rolled_back | :expired => {}
   }
 
-  (@activity, @since) = (activity, now)
+  (@state, @since) = (state, now)
 }
 
 pub type Tally {
@@ -59,7 +57,7 @@ fn Tally.add_event(edit self, event: Event, arrivals: [Arrival]) {
   match event.change {
     :arrived => {}
     :postponed(_) => @postponed += 1
-    :admitted(_) | :unblocked | :rolled_back(_, _) => visit.switch_to(:working, event.time)
+    :admitted(_) | :unblocked => visit.switch_to(:working, event.time)
     :blocked(_) => visit.switch_to(:blocked, event.time)
     :shed(cause) => {
       visit.switch_to(:in_line, event.time)
@@ -68,17 +66,15 @@ fn Tally.add_event(edit self, event: Event, arrivals: [Arrival]) {
         :overload => @overloads += 1
       }
     }
-    :committed(_, _) => {
-      visit.switch_to(:working, event.time)
-      visit.is_committed = true
-    }
+    :committed(_, _) => visit.switch_to(:committed, event.time)
+    :rolled_back(_, _) => visit.switch_to(:rolled_back, event.time)
     :expired(_) => {
-      visit.switch_to(:working, event.time)
+      visit.switch_to(:expired, event.time)
       @expired.increment(arrivals[event.ticket].kind)
     }
   }
 }
 
 pub fn Tally.committed_by(self, time: Ticks) -> Int {
-  @visits.count(visit => visit.is_committed and visit.since <= time)
+  @visits.count(visit => visit.state is :committed and visit.since <= time)
 }
