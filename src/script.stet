@@ -146,7 +146,8 @@ fn parse_step(text: Str) -> Step {
 
 fn parse_number(text: Str) -> Int { text.to_int() else fail Problem.bad_number }
 
-// The step as a script spells it.
+// The step as a script spells it. This is part of the saved format, since `store.receipt_for` saves
+// a hash of it. With any other spelling, existing databases would refuse a rerun.
 pub fn Step.spelling(self) -> Text {
   match self {
     :read(key) => "read {key}"
@@ -165,4 +166,5 @@ pub fn Arrival.line(self) -> Text {
   "{@time} {@kind} {@name}{clause}: {@spelled_steps()}"
 }
 
+// The separator is part of the saved format too.
 pub fn Arrival.spelled_steps(self) -> Text { @steps.map(step => step.spelling()).join("; ") }

@@ -28,6 +28,12 @@ test "a committed name can't be used for other steps" {
   expect contents.uncommitted(script.parse("0 t a: set x 2")) fails NameTaken { name: "a" }
 }
 
+// Databases already hold fingerprints that were made this way, so the number must never change.
+test "the fingerprint of every kind of step stays as it was saved" {
+  steps = "read a; set b North  Hall; add c -2; delete d; require e >= 0; require f <= 9; work 4"
+  expect receipt_for(script.parse("0 t a: {steps}")[0]).fingerprint == 5656659463561509309
+}
+
 // Each batch overwrites a record, adds one and deletes one, and has two commits. It's larger than
 // all those before it, which makes a checkpoint due.
 fn numbered_batch(number: Int) -> Batch {
