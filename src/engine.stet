@@ -539,6 +539,7 @@ fn Engine.expire(edit self, ticket: Ticket) {
 // Drops the attempt with its draft, and passes its locks on.
 fn Engine.stop(edit self, ticket: Ticket) {
   proved require not @line.waiting.has(ticket)
+  claim not @running.has(ticket)
 
   @drop_attempt(ticket)
   @wake(@locks.release(ticket))
