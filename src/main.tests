@@ -1,9 +1,5 @@
-// These tests run the real main on a simulated machine.
-import server/scenarios {
-  CommandResult, check_concurrent, power_loss, read_file_bytes, remove_file, run_command,
-  write_file,
-}
-import ./model { hurried_rush, random_rush, run_alone }
+// What the tests in end_to_end/ share. They run the real main on a simulated machine.
+import server/scenarios { CommandResult, run_command, write_file }
 
 const two_students = """
   0 housing ann: add beds 1; require beds <= 1; set room/ann North Hall
@@ -17,9 +13,40 @@ const three_digits = """
   9 t hundred: add x 100; add y 100
   """
 
-fn with_tool(scene: fn()) {
+pub const creation_notice = "journal: commits wasn't in db, so a new empty one was created there\n"
+
+pub const missing_message =
+  "pileup: there's no database in that folder, or one of its files is missing\n"
+
+// Plays the scene on a new machine, which has those scripts in the files `two` and `digits`.
+pub fn with_tool(scene: fn()) {
   files = [("two", two_students), ("digits", three_digits)]
   scenarios.run(main, autostart: false, files: files.map(z => (z.0, z.1.bytes)), scene)
+}
+
+// Runs one command on a new machine, and expects it to succeed with just this output.
+pub fn expect_output(command: Str, input: Str, stdout: Str) {
+  stderr = if command.starts_with("run") { creation_notice } else { "" }
+  with_tool(() => {
+    expect run_command(command, input: input) == CommandResult { stdout, stderr }
+  })
+}
+
+// The names in a trace's lines for one kind of event, in order.
+pub fn names_that(verb: Str, trace: Str) -> List<Text> {
+  var names = List<Text>()
+  for line in trace.lines() {
+    [time, name, event, ..] = line.words().list() else continue
+    if time.to_int() is not none and event == verb { names.push(name) }
+  }
+
+  names
+}
+
+// The numbers in a table's row.
+pub fn row(output: Str, label: Str) -> List<F64> {
+  line = output.lines().first_where(line => line.starts_with(label)) else panic("no row {label}")
+  line.trim_prefix(label).words().filter_map(word => word.to_float())
 }
 
 test "check counts the transactions, or names the first mistake" with scenarios {
@@ -31,175 +58,6 @@ test "check counts the transactions, or names the first mistake" with scenarios 
       == CommandResult { exit_code: 2, stderr: "pileup: the script isn't UTF-8\n" }
     expect run_command("check x")
       == CommandResult { exit_code: 2, stderr: "pileup: \"x\": no such file or folder\n" }
-  })
-}
-
-test "a run's commits are there for the next command" with scenarios {
-  with_tool(() => {
-    expect run_command("run db two").exit_code == 0
-    expect run_command("show db") == CommandResult { stdout: "beds 1\nroom/ann North Hall\n" }
-    expect run_command("show db --prefix room/").stdout == "room/ann North Hall\n"
-    expect run_command("run db - --trace", input: "0 t cy: read beds").stdout
-      .contains("1 cy committed (read beds = 1)\n")
-  })
-}
-
-test "running a script again doesn't repeat its commits" with scenarios {
-  with_tool(() => {
-    expect run_command("run db digits").exit_code == 0
-    expect run_command("run db digits").stdout.starts_with("skipping 3 already committed\n")
-    expect run_command("run db -", input: "0 t new: add x 5\n0 t ten: add x 5") == CommandResult {
-      exit_code: 2,
-      stderr: "pileup: ten has already committed, with other steps\n",
-    }
-
-    expect run_command("show db").stdout == "x 111\ny 111\n"
-  })
-}
-
-// The names in a trace's lines for one kind of event, in order.
-fn names_that(verb: Str, trace: Str) -> List<Text> {
-  var names = List<Text>()
-  for line in trace.lines() {
-    [time, name, event, ..] = line.words().list() else continue
-    if time.to_int() is not none and event == verb { names.push(name) }
-  }
-
-  names
-}
-
-fn listing(records: Records) -> Text {
-  records.keys().sorted().map(key => "{key} {records[key]}\n").join("")
-}
-
-// The second run starts from the files, and has to try again just those that didn't commit.
-test "after any rush, the files hold the commits' writes and names, and nothing else" (
-  seed: Int,
-  limit: Percent,
-) with scenarios {
-  arrivals = if each(false, true) { hurried_rush(seed) } else { random_rush(seed) }
-  input = arrivals.map(arrival => arrival.line()).join("\n")
-  steps = Map.of(arrivals, arrival => (arrival.name, arrival.steps))
-  with_tool(() => {
-    var expected: Records = Map(), uncommitted = steps.keys()
-    for _ in 0..2 {
-      result = run_command("run db - --trace --limit {limit}", input: input)
-      expect result.exit_code == 0 and names_that("arrived", result.stdout) == uncommitted
-      for name in names_that("committed", result.stdout) {
-        expect run_alone(steps[name], edit expected) is not none
-        uncommitted.retain(other => other != name)
-      }
-
-      power_loss()
-      expect run_command("show db") == CommandResult { stdout: listing(expected) }
-    }
-  })
-}
-
-const missing_message =
-  "pileup: there's no database in that folder, or one of its files is missing\n"
-
-test "a missing database and a clock that runs out are reported" with scenarios {
-  with_tool(() => {
-    expect run_command("show db") == CommandResult { exit_code: 1, stderr: missing_message }
-    expect run_command("run two two")
-      == CommandResult { exit_code: 1, stderr: "pileup: a database has to be a folder\n" }
-    expect run_command("run db two").exit_code == 0
-    expect run_command("run db -", input: "9223372036854775807 t late: work 1")
-      == CommandResult { exit_code: 2, stderr: "pileup: the clock would pass tick 2^63 - 1\n" }
-  })
-}
-
-test "whatever fails, reported commits last, and none is saved in part or twice" with scenarios {
-  with_tool(() => {
-    expect run_command("run db -", input: "0 t start: set x 0; set y 0").exit_code == 0
-    var first = CommandResult {}
-    simulate(() => { first = run_command("run db digits --trace") })
-    power_loss()
-
-    shown = run_command("show db").stdout
-    ["x", x, "y", y] = shown.words().list() else panic("both records were saved: {shown}")
-    expect x == y and ["0", "1", "11", "111"].has(x)
-    expect x.count("1") >= first.stdout.count(" committed\n")
-    if first.exit_code == 0 { expect x == "111" }
-
-    expect run_command("run db digits").exit_code == 0
-    power_loss()
-    expect run_command("show db").stdout == "x 111\ny 111\n"
-  })
-}
-
-// At tick 3, ann, bo and cy commit, while di rolls back and flo is shed, both with writes in hand.
-const busy_tick = """
-  0 t ann: add a 1; add a2 1; delete old
-  0 t bo: add b 1; add b2 1; work 1
-  0 t cy: read none; work 2
-  0 t di: add d 1; work 2; require d <= 0
-  0 t ed: add e 1; work 2; add f 1
-  0 t flo: add f 10; work 2; add e 10
-  """
-
-test "whatever fails, the commits of one tick are saved together or not at all" with scenarios {
-  // After each tick that has a commit: the records, and who has yet to commit.
-  stages: List<(Text, Text)> = [
-    ("old 1\n", "ann bo cy di ed flo"),
-    ("a 1\na2 1\nb 1\nb2 1\n", "di ed flo"),
-    ("a 1\na2 1\nb 1\nb2 1\ne 1\nf 1\n", "di flo"),
-    ("a 1\na2 1\nb 1\nb2 1\ne 11\nf 11\n", "di"),
-  ]
-
-  with_tool(() => {
-    expect run_command("run db -", input: "0 t start: set old 1").exit_code == 0
-    var first = CommandResult {}
-    simulate(() => { first = run_command("run db - --trace", input: busy_tick) })
-    is_power_cut = each(false, true)
-    if is_power_cut { power_loss() }
-
-    shown = run_command("show db").stdout
-    second = run_command("run db - --trace", input: busy_tick)
-    retried = names_that("arrived", second.stdout)
-    seen = stages.find_where(stage => stage.0 == shown) else panic("part of a tick: {shown}")
-    kept = stages.find_where(stage => stage.1 == retried.join(" ")) else panic("left: {retried}")
-    expect second.exit_code == 0
-    expect not names_that("committed", first.stdout).any(name => retried.has(name))
-
-    // `show` can see a save that was never synced or reported, and the power may fail after that.
-    expect seen == kept or (seen == kept + 1 and not is_power_cut)
-    if first.exit_code == 0 {
-      expect retried == ["di"]
-      for event in ["ann committed", "bo committed", "cy committed", "di rolled", "flo shed"] {
-        expect first.stdout.contains("\n3 {event}")
-      }
-    }
-
-    power_loss()
-    expect run_command("show db").stdout == stages[3].0
-  })
-}
-
-test "two runs at once act as if one ran after the other" with scenarios {
-  with_tool(() => {
-    expect run_command("run db two").exit_code == 0
-    check_concurrent("run db digits", "run db digits", reads: ["show db"], busy: ["another run"])
-  })
-}
-
-test "a command that only reads works at any moment of a run" with scenarios {
-  set_time_limit(120s)
-  reader = each("show db --prefix beds", "compare two --from db")
-
-  // The run creates the database, makes a commit, or writes enough for a checkpoint too. Each is
-  // one change to what a reader sees, so the reader has to come before it or after it.
-  (is_new, value_size) = each((true, 1), (false, 1), (false, 4 << 20))
-  input = "0 t writer: set filler {"x".repeat(value_size)}"
-    + if is_new { "" } else { "; add beds -1" }
-  with_tool(() => {
-    if not is_new {
-      expect run_command("run db -", input: "0 t early: add beds 1").exit_code == 0
-    }
-
-    check_concurrent(reader, "run db -", reads: ["show db --prefix beds"], second_input: input)
-    check_concurrent("run db -", reader, reads: ["show db --prefix beds"], first_input: input)
   })
 }
 
@@ -239,12 +97,6 @@ test "rush prints a script" with scenarios {
     expect run_command("check -", input: day).stdout == "12 transactions\n"
     expect run_command("rush --ticks 0").exit_code == 2
   })
-}
-
-// The numbers in a table's row.
-fn row(output: Str, label: Str) -> List<F64> {
-  line = output.lines().first_where(line => line.starts_with(label)) else panic("no row {label}")
-  line.trim_prefix(label).words().filter_map(word => word.to_float())
 }
 
 test "compare shows both policies side by side" with scenarios {
@@ -309,16 +161,6 @@ test "--overtakes sets how many may pass one that waits, and is 20 by default" w
   })
 }
 
-test "compare starts from a database's records, and leaves them alone" with scenarios {
-  with_tool(() => {
-    expect run_command("run db -", input: "0 t early: add beds 1").exit_code == 0
-    expect row(run_command("compare two").stdout, "rolled back") == [1.0, 1.0]
-    expect row(run_command("compare two --from db").stdout, "rolled back") == [2.0, 2.0]
-    expect run_command("compare digits --from db").exit_code == 0
-    expect run_command("show db").stdout == "beds 1\n"
-  })
-}
-
 test "on arrival day, control ends the rush far sooner, and learns what collides" with scenarios {
   with_tool(() => {
     output =
@@ -329,34 +171,6 @@ test "on arrival day, control ends the rush far sooner, and learns what collides
 
     expect output.contains("advising with advising") and output.contains("housing with housing")
     expect not output.contains("advising with housing") and not output.contains("id with id")
-  })
-}
-
-test "damage before the last commit is reported, and the files are left as they are"
-    with scenarios {
-  with_tool(() => {
-    input = "0 t a: set k precious\n5 t b: set j 1\n9 t c: set j 2"
-    expect run_command("run db -", input: input).exit_code == 0
-    var log = read_file_bytes("db/commits.0") else panic("a new database starts in this file")
-    log[log.find_bytes("precious") else panic("the value is saved as it is")] = 'P'
-    write_file("db/commits.0", log)
-
-    for command in ["show db", "run db two"] {
-      result = run_command(command)
-      expect result.exit_code == 1 and result.stdout == "" and result.stderr.contains("damaged")
-    }
-
-    expect read_file_bytes("db/commits.0") == log
-  })
-}
-
-test "a database that has lost a file isn't just said not to exist" with scenarios {
-  with_tool(() => {
-    expect run_command("run db two").exit_code == 0
-    remove_file(each("db/commits.0", "db/commits.1"))
-    for command in ["show db", "compare two --from db"] {
-      expect run_command(command) == CommandResult { exit_code: 1, stderr: missing_message }
-    }
   })
 }
 
@@ -421,8 +235,6 @@ test "the types that expired are sorted by their bytes, as keys are" with scenar
       == ["expired 5", "Z 1", "a10 1", "a9 1", "b 1", "é 1"]
   })
 }
-
-const creation_notice = "journal: commits wasn't in db, so a new empty one was created there\n"
 
 test "expired work leaves nothing, and is tried again by the next run" with scenarios {
   first = """
@@ -505,13 +317,6 @@ test "expired work leaves nothing, and is tried again by the next run" with scen
       == CommandResult { stdout: first_output, stderr: creation_notice }
     expect run_command("show db") == CommandResult { stdout: "hall/elm 1\nroom/ann Elm 12\n" }
     expect run_command("run db - --trace", input: second) == CommandResult { stdout: second_output }
-  })
-}
-
-fn expect_output(command: Str, input: Str, stdout: Str) {
-  stderr = if command.starts_with("run") { creation_notice } else { "" }
-  with_tool(() => {
-    expect run_command(command, input: input) == CommandResult { stdout, stderr }
   })
 }
 
@@ -1252,72 +1057,6 @@ test "over the limit, one that holds another up is shed, and its write isn't see
   expect_output("run db - --trace", input, expected)
 }
 
-test "a rerun tries rolled-back work against the later records" with scenarios {
-  input = """
-    0 fees pay: set paid/ann yes; require cash/ann >= 10; add cash/ann -10; delete cash/hold
-    5 fees fund: add cash/ann 10; set cash/hold 1
-    """
-
-  first_output = """
-    0 pay arrived (fees)
-    0 pay admitted (0 of 0 locks blocked)
-    1 pay rolled back (require cash/ann >= 10: the requirement isn't met)
-    5 fund arrived (fees)
-    5 fund admitted (0 of 0 locks blocked)
-    7 fund committed
-    committed                        1
-    rolled back                      1
-    all ended by tick                7
-    mean wait in line              0.0
-    mean wait for locks            0.0
-    mean time from arrival to end  1.5
-      median                         1
-      95th percentile                2
-      longest                        2
-    mean blocked share, %          0.0
-    postponed on arrival             0
-    shed for overload                0
-    shed for deadlock                0
-
-    """
-
-  second_output = """
-    skipping 1 already committed
-    0 pay arrived (fees)
-    0 pay admitted (0 of 0 locks blocked)
-    4 pay committed
-    committed                        1
-    rolled back                      0
-    all ended by tick                4
-    mean wait in line              0.0
-    mean wait for locks            0.0
-    mean time from arrival to end  4.0
-      median                         4
-      95th percentile                4
-      longest                        4
-    mean blocked share, %          0.0
-    postponed on arrival             0
-    shed for overload                0
-    shed for deadlock                0
-
-    """
-
-  with_tool(() => {
-    expect run_command("run db - --trace", input: input)
-      == CommandResult { stdout: first_output, stderr: creation_notice }
-    expect run_command("run db - --trace", input: input) == CommandResult { stdout: second_output }
-
-    // The second line is refused, so the first doesn't run either.
-    changed = "0 fees gift: add cash/bo 5\n1 fees fund: add cash/ann 99\n"
-    expect run_command("run db -", input: changed) == CommandResult {
-      exit_code: 2,
-      stderr: "pileup: fund has already committed, with other steps\n",
-    }
-
-    expect run_command("show db --prefix cash/") == CommandResult { stdout: "cash/ann 0\n" }
-  })
-}
-
 test "--soonest-first passes nobody more often than --overtakes allows" with scenarios {
   input = """
     0 id ann: work 1
@@ -1398,11 +1137,4 @@ test "unknown work starts nine at a time, so a tenth can expire with no lock hel
     """
 
   expect_output("compare -", input, expected)
-}
-
-test "compare doesn't take a missing database for an empty one" with scenarios {
-  with_tool(() => {
-    expect run_command("compare - --from nowhere", input: "0 id ann: work 1\n")
-      == CommandResult { exit_code: 1, stderr: missing_message }
-  })
 }
