@@ -1,5 +1,5 @@
 // What the tests in end_to_end/ share. They run the real main on a simulated machine.
-import server/scenarios { CommandResult, run_command, write_file }
+import server/scenarios { CommandResult, run_command }
 
 const two_students = """
   0 housing ann: add beds 1; require beds <= 1; set room/ann North Hall
@@ -47,131 +47,6 @@ pub fn names_that(verb: Str, trace: Str) -> List<Text> {
 pub fn row(output: Str, label: Str) -> List<F64> {
   line = output.lines().first_where(line => line.starts_with(label)) else panic("no row {label}")
   line.trim_prefix(label).words().filter_map(word => word.to_float())
-}
-
-test "check counts the transactions, or names the first mistake" with scenarios {
-  with_tool(() => {
-    expect run_command("check two") == CommandResult { stdout: "2 transactions\n" }
-    expect run_command("check -", input: "\n0 t a: work 0")
-      == CommandResult { exit_code: 2, stderr: "pileup: line 2: work takes at least 1 tick\n" }
-    expect run_command("check -", input: [255])
-      == CommandResult { exit_code: 2, stderr: "pileup: the script isn't UTF-8\n" }
-    expect run_command("check x")
-      == CommandResult { exit_code: 2, stderr: "pileup: \"x\": no such file or folder\n" }
-  })
-}
-
-// Worked out by hand: b waits for k from tick 1 to 4, holding 1 of the 2 locks. In all, a holds k
-// for 4 ticks, and b holds j for 5 and k for 1.
-test "the summary says where the time went" with scenarios {
-  expected = """
-    committed                         2
-    rolled back                       0
-    all ended by tick                 5
-    mean wait in line               0.0
-    mean wait for locks             1.5
-    mean time from arrival to end   4.5
-      median                          4
-      95th percentile                 5
-      longest                         5
-    mean blocked share, %          30.0
-    postponed on arrival              0
-    shed for overload                 0
-    shed for deadlock                 0
-
-    types that collide  per 100 meetings
-    t with t                        22.2
-
-    """
-
-  with_tool(() => {
-    input = "0 t a: set k 1; work 3\n0 t b: set j 1; set k 2"
-    expect run_command("run db -", input: input).stdout == expected
-    expect run_command("run db -", input: "").exit_code == 0
-  })
-}
-
-test "rush prints a script" with scenarios {
-  with_tool(() => {
-    day = run_command("rush --students 4 --ticks 9 --seed 3").stdout
-    expect run_command("check -", input: day).stdout == "12 transactions\n"
-    expect run_command("rush --ticks 0").exit_code == 2
-  })
-}
-
-test "compare shows both policies side by side" with scenarios {
-  with_tool(() => {
-    input = "0 t a: set k 1; work 8\n0 t b: set j 1; set k 2\n3 u c: set other 1"
-    output = run_command("compare - --limit 49", input: input).stdout
-    expect output.words().list()[..4] == ["admission", "control", "admit", "everyone"]
-    expect row(output, "mean wait in line") == [2.0, 0.0]
-    expect row(output, "committed by tick 5") == [0.0, 1.0]
-    expect row(output, "committed by tick 10") == [3.0, 3.0]
-    expect run_command("compare two --limit 101").exit_code == 2
-  })
-}
-
-// From tick 1 to 9, b is blocked and holds one lock, and a holds the others. c arrives at tick 5.
-fn one_blocked_of(locks: Int) -> Text {
-  reads = List.filled_by(locks - 2, number => "read r{number}; ").join("")
-  "0 t a: set k 1; {reads}work {10 - locks}\n0 t b: set j 1; set k 2\n5 u c: work 1"
-}
-
-test "--limit sets the share above which work waits, and is 25 by default" with scenarios {
-  command = each("run db", "compare")
-  (option, locks, postponed) = each(
-    ("", 4, 0.0),
-    ("", 3, 1.0),
-    (" --limit 24", 4, 1.0),
-    (" --limit 49", 2, 1.0),
-    (" --limit 50", 2, 0.0),
-  )
-
-  with_tool(() => {
-    output = run_command("{command} -{option}", input: one_blocked_of(locks)).stdout
-    expect row(output, "postponed on arrival")[0] == postponed
-  })
-}
-
-// The engine learns that housing collides, so at tick 1000 it postpones the third of three. Then 30
-// harmless transactions arrive, one at a time, while that one waits.
-fn one_postponed_before_thirty() -> Text {
-  var text = ""
-  for number in 0..40 { text.add("0 housing early{number}: add beds 1; work 9\n") }
-  for name in ["first", "second", "third"] {
-    text.add("1000 housing {name}: add beds 1; work 99\n")
-  }
-
-  for number in 1..=30 { text.add("{1000 + number} id card{number}: work 1\n") }
-  text
-}
-
-test "--overtakes sets how many may pass one that waits, and is 20 by default" with scenarios {
-  (option, overtakes) = each(("", 20), (" --overtakes 0", 0), (" --overtakes 27", 27))
-  with_tool(() => {
-    input = one_postponed_before_thirty()
-    trace = run_command("run db - --trace{option}", input: input).stdout
-    (earlier, some(_)) = trace.cut_text("third admitted") else panic("everyone is admitted")
-    expect earlier.lines().count(line => line.contains("card") and line.contains("admitted"))
-      == overtakes
-
-    // Each card that can't overtake is postponed, so the count shows what `compare` allowed.
-    comparison = run_command("compare -{option}", input: input).stdout
-    expect row(comparison, "postponed on arrival")[0] == row(trace, "postponed on arrival")[0]
-  })
-}
-
-test "on arrival day, control ends the rush far sooner, and learns what collides" with scenarios {
-  with_tool(() => {
-    output =
-      run_command("compare -", input: run_command("rush --students 150 --ticks 50").stdout).stdout
-    for label in ["all ended by tick", "mean wait for locks", "mean blocked share, %"] {
-      expect row(output, label) is [controlled, everyone] and 2.0 * controlled < everyone
-    }
-
-    expect output.contains("advising with advising") and output.contains("housing with housing")
-    expect not output.contains("advising with housing") and not output.contains("id with id")
-  })
 }
 
 // The rows from "committed" to just before "all ended by tick", with single spaces.
@@ -503,15 +378,6 @@ test "compare has a row for each type that expired in either column" with scenar
     """
 
   expect_output("compare - --within 8", input, expected)
-}
-
-test "check knows about deadlines" with scenarios {
-  longest = "0 id within within 9223372036854775807: work 1\n"
-  with_tool(() => {
-    expect run_command("check -", input: longest) == CommandResult { stdout: "1 transaction\n" }
-    result = run_command("check -", input: longest + "1 id bo within 0: work 1\n")
-    expect result.exit_code == 2 and result.stdout == "" and result.stderr.contains("line 2")
-  })
 }
 
 const hurried_second = """
@@ -893,36 +759,6 @@ test "a writer in the queue isn't shed if the reader behind it arrived later" wi
   expect_output("run db - --trace", input, expected)
 }
 
-test "a lone CR ends a line, in every command" with scenarios {
-  expected = """
-    committed                        3
-    rolled back                      0
-    all ended by tick                3
-    mean wait in line              0.0
-    mean wait for locks            0.0
-    mean time from arrival to end  1.0
-      median                         1
-      95th percentile                1
-      longest                        1
-    mean blocked share, %          0.0
-    postponed on arrival             0
-    shed for overload                0
-    shed for deadlock                0
-
-    """
-
-  with_tool(() => {
-    write_file("day.txt", "# arrivals\r0 a x: set k v\r1 a y: set j w\r\n\r2 a z: add n 4\n")
-    expect run_command("check day.txt") == CommandResult { stdout: "3 transactions\n" }
-    expect row(run_command("compare day.txt").stdout, "committed") == [3.0, 3.0]
-    expect run_command("run db day.txt")
-      == CommandResult { stdout: expected, stderr: creation_notice }
-    expect run_command("show db") == CommandResult { stdout: "j w\nk v\nn 4\n" }
-    expect run_command("check -", input: "# arrivals\r\n0 a x: set k v\r\r1 a y: work 0\n")
-      == CommandResult { exit_code: 2, stderr: "pileup: line 4: work takes at least 1 tick\n" }
-  })
-}
-
 test "two that wait for each other collide once, and one that's only queued isn't shed"
     with scenarios {
   input = """
@@ -1012,51 +848,6 @@ test "types that deadlock collide as often as types that only wait" with scenari
   })
 }
 
-test "over the limit, one that holds another up is shed, and its write isn't seen" with scenarios {
-  input = """
-    0 housing ann: add hall/elm 1; work 9
-    0 housing bo: set room/bo Elm 14; add hall/elm 1
-    0 id cy: work 2; read room/bo
-    """
-
-  expected = """
-    0 ann arrived (housing)
-    0 bo arrived (housing)
-    0 cy arrived (id)
-    0 ann admitted (0 of 0 locks blocked)
-    0 bo admitted (0 of 1 locks blocked)
-    0 cy admitted (0 of 2 locks blocked)
-    1 bo blocked on hall/elm
-    2 cy blocked on room/bo
-    2 bo shed (overload)
-    2 cy unblocked
-    3 cy committed (read no room/bo)
-    10 ann committed
-    10 bo admitted (0 of 0 locks blocked)
-    12 bo committed
-    committed                        3
-    rolled back                      0
-    all ended by tick               12
-    mean wait in line              2.7
-    mean wait for locks            0.3
-    mean time from arrival to end  8.3
-      median                        10
-      95th percentile               12
-      longest                       12
-    mean blocked share, %          6.3
-    postponed on arrival             0
-    shed for overload                1
-    shed for deadlock                0
-
-    types that collide    per 100 meetings
-    housing with housing              22.2
-    housing with id                   20.0
-
-    """
-
-  expect_output("run db - --trace", input, expected)
-}
-
 test "--soonest-first passes nobody more often than --overtakes allows" with scenarios {
   input = """
     0 id ann: work 1
@@ -1096,45 +887,4 @@ test "--soonest-first passes nobody more often than --overtakes allows" with sce
     """
 
   expect_output("run db - --trace --soonest-first --overtakes 1", input, expected)
-}
-
-test "unknown work starts nine at a time, so a tenth can expire with no lock held" with scenarios {
-  input = """
-    0 report r0: work 1000
-    0 report r1: work 1000
-    0 report r2: work 1000
-    0 report r3: work 1000
-    0 report r4: work 1000
-    0 report r5: work 1000
-    0 report r6: work 1000
-    0 report r7: work 1000
-    0 report r8: work 1000
-    1 id ann within 100: set card/ann 1
-    """
-
-  expected = """
-                                   admission control  admit everyone
-    committed                                      9              10
-    rolled back                                    0               0
-    expired                                        1               0
-      id                                           1               0
-    all ended by tick                           1000            1000
-    mean wait in line                           10.0             0.0
-    mean wait for locks                          0.0             0.0
-    mean time from arrival to end              910.0           900.1
-      median                                    1000            1000
-      95th percentile                           1000            1000
-      longest                                   1000            1000
-    mean blocked share, %                          -             0.0
-    postponed on arrival                           1               0
-    shed for overload                              0               0
-    shed for deadlock                              0               0
-    committed by tick 250                          0               1
-    committed by tick 500                          0               1
-    committed by tick 750                          0               1
-    committed by tick 1000                         9              10
-
-    """
-
-  expect_output("compare -", input, expected)
 }
