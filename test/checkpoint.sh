@@ -1,6 +1,7 @@
 #!/bin/sh
 # Writes enough through the built program, $PROGRAM, for several checkpoints at their real size.
 set -eu
+. "$(dirname "$0")/helpers.sh"
 
 # Five transactions commit in each tick. Each overwrites a 20 KB record, which is 20 MB in all.
 awk 'BEGIN {
@@ -10,8 +11,6 @@ awk 'BEGIN {
   for (i = 0; i < 1000; i++)
     printf "%d t t%d: set big/%d %d %s; add count/%d 1\n", 10 + int(i / 5) * 5, i, i % 5, i, filler, i % 5
 }' > script
-
-fail() { echo "$1"; exit 1; }
 
 "$PROGRAM" run db script > out
 [ "$(cat db/* | wc -c)" -lt 12000000 ] || fail "no checkpoint shortened the log"

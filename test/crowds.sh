@@ -2,34 +2,26 @@
 # Runs large crowds that pile up through the built program, $PROGRAM. Each takes a second or two, so
 # the time limit catches work that grows with the square of a crowd.
 set -eu
+. "$(dirname "$0")/helpers.sh"
+n=100000 seconds=30
 
-# Harmless work wins the forecast's trust, so that the whole crowd is let in. The second argument is
-# awk that prints a crowd of size n.
-crowd() {
-  awk -v n=100000 'BEGIN {
-    for (i = 0; i < 3000; i++) print "0 t calm" i ": work 1"
-    '"$2"'
-  }' > crowd
-  timeout 30 "$PROGRAM" compare crowd > out || { echo "too slow, or failed: $1"; exit 1; }
-  count=$(wc -l < crowd)
-  grep -q "^committed  *$count  *$count\$" out || { echo "not all committed: $1"; exit 1; }
-}
+all_commit() { compare_crowd "$@"; expect_all_committed; }
 
-crowd "pairs that clear one at a time" '
+all_commit "pairs that clear one at a time" '
   for (i = 0; i < n; i++) {
     print "100 t a" i ": set k" i " 1; work " i + 5
     print "100 t b" i ": set j" i " 1; set k" i " 2"
   }'
 
-crowd "readers that hold up a writer, beside a queue" '
+all_commit "readers that hold up a writer, beside a queue" '
   for (i = 0; i < n; i++) print "100 t r" i ": read rules; work " 2 * n
   print "100 t writer: work 1; set rules 1"
   for (i = 0; i < n; i++) print "100 t q" i ": set own" i " 1; add hot 1"'
 
-crowd "readers that are blocked, and hold nobody up" '
+all_commit "readers that are blocked, and hold nobody up" '
   for (i = 0; i < n; i++) print "100 t r" i ": read rules; add hot 1"'
 
-crowd "chains of three, while the share creeps over its limit" '
+all_commit "chains of three, while the share creeps over its limit" '
   for (i = 0; i < n / 2; i++) {
     print "100 t a" i ": set k" i " 1; work " n
     print "100 t b" i ": set j" i " 1; set k" i " 2"
@@ -37,14 +29,14 @@ crowd "chains of three, while the share creeps over its limit" '
     print "100 t d" i ": set x" i " 1; set y" i " 1; work " i + 5
   }'
 
-crowd "the earliest holds another up, beside a queue" '
+all_commit "the earliest holds another up, beside a queue" '
   print "100 t gone: work 1"
   print "100 t holder: set k 1; work " 2 * n
   print "99 t earliest: set j 1; work 1; set k 2"
   print "100 t behind: work 2; read j"
   for (i = 0; i < n; i++) print "100 t q" i ": set own" i " 1; add hot 1"'
 
-crowd "one long transaction that waits at every step" '
+all_commit "one long transaction that waits at every step" '
   printf "100 t long: work 1"
   for (i = 0; i < n; i++) printf "; set k%d 1", i
   print ""
@@ -52,7 +44,7 @@ crowd "one long transaction that waits at every step" '
 
 # The search for deadlocks follows these chains. They grow at the back, at the front, or in pieces.
 for delay in "0" "n - i" "i * 7919 % n"; do
-  crowd "a chain with someone behind each link, where link i waits from $delay" '
+  all_commit "a chain with someone behind each link, where link i waits from $delay" '
     print "100 t head: set k0 1; work " 2 * n
     for (i = 1; i <= n / 2; i++) {
       print "100 t link" i ": set k" i " 1; work " 2 + '"$delay"' "; set k" i - 1 " 2"
@@ -62,14 +54,14 @@ done
 
 # Each writer is the latest arrival in a ring of its own, so all are shed in one tick.
 for length in "1" "n / 2"; do
-  crowd "writers ahead of a reader, in a ring with $length more" '
+  all_commit "writers ahead of a reader, in a ring with $length more" '
     print "100 t r0: read hall; work 3; set k1 1"
     for (i = 1; i < '"$length"'; i++) print "100 t r" i ": set k" i " 1; work 3; set k" i + 1 " 1"
     print "100 t reader: set k" '"$length"' " 1; work 5; read hall"
     for (i = 0; i < 3 * n; i++) print "100 t w" i ": work 1; set hall 1"'
 done
 
-crowd "three crowds, each holding up the next" '
+all_commit "three crowds, each holding up the next" '
   print "99 t porter: set desk 1; work 20"
   for (i = 0; i < n / 2; i++) {
     print "100 t look" i ": read hall; read desk"

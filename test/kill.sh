@@ -1,6 +1,7 @@
 #!/bin/sh
 # Kills the built program, $PROGRAM, in the middle of a run, and then runs the script again.
 set -eu
+. "$(dirname "$0")/helpers.sh"
 
 # Each transaction moves 1 between two of ten accounts, and counts itself.
 awk 'BEGIN {
@@ -22,9 +23,9 @@ exec 3<&-
 
 reported=$(grep -c committed seen)
 saved=$(total moves)
-[ "$reported" -le "$saved" ] && [ "$saved" -lt 5000 ] || { echo "$saved of $reported saved"; exit 1; }
-[ "$(total account/)" = 0 ] || { echo "a move was saved in part"; exit 1; }
+[ "$reported" -le "$saved" ] && [ "$saved" -lt 5000 ] || fail "$saved of $reported saved"
+[ "$(total account/)" = 0 ] || fail "a move was saved in part"
 
 "$PROGRAM" run db moves > out
 grep -q "^skipping $saved already committed" out
-[ "$(total moves) $(total account/)" = "5000 0" ] || { echo "a move was lost or repeated"; exit 1; }
+[ "$(total moves) $(total account/)" = "5000 0" ] || fail "a move was lost or repeated"

@@ -3,6 +3,8 @@
 # crowd that can be ahead of it and behind it, beside waits that have nothing to do with it. Each
 # mixture takes the built program, $PROGRAM, a second or two, and minutes if it grows with n squared.
 set -eu
+. "$(dirname "$0")/helpers.sh"
+n=40000 seconds=20
 
 # One of these holds `hall`.
 running_readers='for (i = 0; i < n; i++) print "100 t look" i ": read hall; work " 4 * n'
@@ -29,21 +31,14 @@ for ahead in running_readers blocked_readers; do
   for waiting in crowd one_at_a_time bulk; do
     for behind in nobody one_writer writers; do
       eval "parts=\"\$$ahead; \$$waiting; \$$behind\""
-      awk -v n=40000 'BEGIN {
-        for (i = 0; i < 3000; i++) print "0 t calm" i ": work 1"
+      compare_crowd "$waiting, between $ahead and $behind" '
         print "99 t porter: set desk 1; work " 4 * n
         for (i = 0; i < n; i++) {
           print "100 t slow" i ": set p" i " 1; work " 4 * n
           print "100 t next" i ": set own" i " 1; set p" i " 2"
         }
-        '"$parts"'
-      }' > crowd
-
-      name="$waiting, between $ahead and $behind"
-      timeout 20 "$PROGRAM" compare crowd > out || { echo "too slow, or failed: $name"; exit 1; }
-      ended=$(awk '/^(committed|expired)  / { a += $2; b += $3 } END { print a, b }' out)
-      count=$(wc -l < crowd)
-      [ "$ended" = "$count $count" ] || { echo "not all ended: $name"; exit 1; }
+        '"$parts"
+      expect_all_committed_or_expired
     done
   done
 done
