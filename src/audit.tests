@@ -27,6 +27,16 @@ fn check_outcome(arrivals: [Arrival], history: [Event], final_records: Records) 
   expect ended.sorted() == List.filled_by(arrivals.size, ticket => ticket)
 }
 
+data StepLock { key: Text, writes: Bool }
+
+fn lock_of(step: Step) -> StepLock? {
+  match step {
+    :read(key) | :at_least(key, _) | :at_most(key, _) => StepLock { key, writes: false }
+    :set(key, _) | :add(key, _) | :delete(key) => StepLock { key, writes: true }
+    :work(_) => none
+  }
+}
+
 // How far a running transaction has got. It holds the lock of each step that it has begun.
 data Progress { steps: List<Step>, begun: Size = 0, next_at: Int, is_blocked: Bool = false }
 
@@ -41,14 +51,16 @@ fn Progress.advance_to(edit self, time: Int) {
 fn Progress.locks(self) -> Map<Text, Bool> {
   var locks = Map<Text, Bool>()
   for step in @steps[..@begun] {
-    match step {
-      :read(key) | :at_least(key, _) | :at_most(key, _) => _ = locks.get_or_insert(key, false)
-      :set(key, _) | :add(key, _) | :delete(key) => locks[key] = true
-      :work(_) => {}
-    }
+    lock = lock_of(step) else continue
+    if lock.writes or not locks.has(lock.key) { locks[lock.key] = lock.writes }
   }
 
   locks
+}
+
+fn Progress.awaited(self) -> StepLock? {
+  if not @is_blocked { return none }
+  lock_of(@steps[@begun]) else panic("work needs no lock")
 }
 
 // Works out who holds which locks from the script and the times of the events. It never reads a
@@ -100,30 +112,18 @@ fn Observer.load_at(edit self, time: Int) -> Load {
   load
 }
 
-fn Progress.awaited_key(self) -> Text? {
-  if not @is_blocked { return none }
-  match @steps[@begun] {
-    :read(key) | :at_least(key, _) | :at_most(key, _) => key
-    :set(key, _) | :add(key, _) | :delete(key) => key
-    :work(_) => panic("work needs no lock")
-  }
-}
-
-fn Progress.waits_to_write(self) -> Bool { @steps[@begun] is :set(_, _) | :add(_, _) | :delete(_) }
-
 // Whom a blocked transaction waits for, by rule 11. It leaves out those who aren't blocked, since
 // they're in no ring.
 fn Observer.awaited_by(self, ticket: Int) -> List<Int> {
-  waiter = @running[ticket]
-  key = waiter.awaited_key() else panic("it's blocked")
+  wanted = @running[ticket].awaited() else panic("it's blocked")
   holders = @queue.filter(other => {
-    writes = @running[other].locks().get(key) else return false
-    other != ticket and (writes or waiter.waits_to_write())
+    writes = @running[other].locks().get(wanted.key) else return false
+    other != ticket and (writes or wanted.writes)
   })
 
-  if waiter.waits_to_write() or not holders.is_empty() { return holders }
+  if wanted.writes or not holders.is_empty() { return holders }
   ahead = @queue[..(@queue.find(ticket) else panic("it's blocked"))]
-  ahead.filter(other => @running[other].awaited_key() == key and @running[other].waits_to_write())
+  ahead.filter(other => @running[other].awaited() == StepLock { key: wanted.key, writes: true })
 }
 
 // Whether its waits lead back to it, through none but earlier arrivals.
@@ -147,7 +147,9 @@ fn Observer.next_to_shed(edit self, time: Int, rules: Policy) -> Int? {
     if not @running[ticket].is_blocked { continue }
     held = @running[ticket].locks()
     for other, progress in @running {
-      if other != ticket and progress.awaited_key() is some(key) and held.has(key) { return ticket }
+      if other != ticket and progress.awaited() is some(lock) and held.has(lock.key) {
+        return ticket
+      }
     }
   }
 
@@ -175,21 +177,39 @@ fn Observer.check_tick(edit self, arrivals: [Arrival], happened: [Event], rules:
   expect not @queue.any(ticket => @is_latest_in_ring(ticket))
 }
 
+// The line, as the events show it.
+data SeenLine { waiting: Set<Int> = Set(), ever_shed: Set<Int> = Set(), overtaken: List<Int> }
+
 // Rules 2 and 3. Overtakes are counted by the original order of arrival, over all stays in line.
-fn check_line(history: [Event], rules: Policy) {
-  var waiting = Set<Int>(), overtaken = Map<Int, Int>()
+fn check_line(arrivals: [Arrival], history: [Event], rules: Policy) {
+  var line = SeenLine { overtaken: List.filled(arrivals.size, 0) }
   for event in history {
-    if event.change is :arrived | :shed(_) { expect waiting.add(event.ticket) }
-    if event.change is :expired(:in_line) { expect waiting.swap_remove(event.ticket) }
+    if event.change is :shed(_) { line.ever_shed.add(event.ticket) }
+    if event.change is :arrived | :shed(_) { expect line.waiting.add(event.ticket) }
+    if event.change is :expired(:in_line) { expect line.waiting.swap_remove(event.ticket) }
     if event.change is :admitted(_) {
-      expect waiting.swap_remove(event.ticket)
-      for ticket in waiting {
-        if ticket < event.ticket { overtaken.increment(ticket) }
+      line.check_pick(event.ticket, arrivals, rules)
+      expect line.waiting.swap_remove(event.ticket)
+      for ticket in line.waiting {
+        if ticket < event.ticket { line.overtaken[ticket] += 1 }
       }
     }
   }
 
-  expect overtaken.all((_, count) => count <= rules.max_overtakes)
+  expect line.overtaken.all(count => count <= rules.max_overtakes)
+}
+
+// Rule 10. The forecast goes by type, so another of the picked one's type is welcome too, unless it
+// was shed.
+fn SeenLine.check_pick(self, picked: Int, arrivals: [Arrival], rules: Policy) {
+  for other in @waiting.keys().sorted().first_items(64) {
+    is_alike = arrivals[other].kind == arrivals[picked].kind and not @ever_shed.has(other)
+    if is_alike or not rules.avoids_collisions {
+      expect sort_key(arrivals, picked, rules) <= sort_key(arrivals, other, rules)
+    }
+
+    if @overtaken[other] == rules.max_overtakes { break }
+  }
 }
 
 // The lowest of these is tried first.
@@ -199,29 +219,6 @@ fn sort_key(arrivals: [Arrival], ticket: Int, rules: Policy) -> (Bool, Int, Int)
   }
 
   (true, 0, ticket)
-}
-
-// Rule 10. The forecast goes by type, so another of the admitted one's type is welcome too,
-// unless it was shed.
-fn check_picks(arrivals: [Arrival], history: [Event], rules: Policy) {
-  var waiting = Set<Int>(), shed = Set<Int>(), overtaken = List.filled(arrivals.size, 0)
-  for event in history {
-    if event.change is :shed(_) { shed.add(event.ticket) }
-    if event.change is :arrived | :shed(_) { waiting.add(event.ticket) }
-    if event.change is :admitted(_) {
-      for other in waiting.keys().sorted().first_items(64) {
-        is_alike = arrivals[other].kind == arrivals[event.ticket].kind and not shed.has(other)
-        if is_alike or not rules.avoids_collisions {
-          expect sort_key(arrivals, event.ticket, rules) <= sort_key(arrivals, other, rules)
-        }
-
-        if overtaken[other] == rules.max_overtakes { break }
-        if other < event.ticket { overtaken[other] += 1 }
-      }
-    }
-
-    if event.change is :admitted(_) | :expired(:in_line) { waiting.swap_remove(event.ticket) }
-  }
 }
 
 // Whether a transaction has to expire at this time, if it hasn't ended.
@@ -372,7 +369,6 @@ fn audit(arrivals: [Arrival], rules: Policy) {
   // A timer that outlived its transaction would run the clock on.
   expect engine.now == (history.last()?.time else 0)
   check_deadlines(arrivals, history, rules)
-  check_line(history, rules)
-  check_picks(arrivals, history, rules)
+  check_line(arrivals, history, rules)
   check_outcome(arrivals, history, engine.records)
 }
