@@ -8,6 +8,114 @@ import ./policy { Percent, Policy }
 import ./records { Records }
 import ./script { Arrival, Step }
 
+// Runs a rush, checking each tick as it ends, and then the whole history.
+fn audit(arrivals: [Arrival], rules: Policy) {
+  var engine = Engine.new(rules, arrivals, Map()), history = List<Event>()
+  var observer = Observer {}
+  while engine.tick() is some(happened) {
+    observer.check_tick(arrivals, happened, rules)
+    expect engine.load() == observer.load_at(engine.now)
+    expect observer.next_to_shed(engine.now, rules) is none
+    check_expiry_order(happened)
+    history.append(happened)
+  }
+
+  // A timer that outlived its transaction would run the clock on.
+  expect engine.now == (history.last()?.time else 0)
+  check_deadlines(arrivals, history, rules)
+  check_line(arrivals, history, rules)
+  check_outcome(arrivals, history, engine.records)
+}
+
+type Overtakes = Int where 0 <= it <= 8
+
+test "any rush keeps the rules" (seed: Int, limit: Percent, max_overtakes: Overtakes) {
+  rules = Policy { limit, max_overtakes, avoids_collisions: each(false, true) }
+  audit(random_rush(seed), rules)
+}
+
+test "any hurried rush keeps the rules" (seed: Int, limit: Percent, max_overtakes: Overtakes) {
+  (avoids_collisions, gives_up_early) = (each(false, true), each(false, true))
+  audit(hurried_rush(seed), Policy { limit, max_overtakes, avoids_collisions, gives_up_early })
+}
+
+test "any rush keeps the rules, soonest first" (
+  seed: Int,
+  limit: Percent,
+  max_overtakes: Overtakes,
+) {
+  (avoids_collisions, gives_up_early) = (each(false, true), each(false, true))
+  rules = Policy { limit, max_overtakes, avoids_collisions, gives_up_early, soonest_first: true }
+  audit(hurried_rush(seed), rules)
+}
+
+test "any crowded rush keeps the rules" (seed: Int, limit: Percent) {
+  audit(crowded_rush(seed), Policy { limit })
+}
+
+test "soonest first changes nothing without deadlines, or without overtakes" (
+  seed: Int,
+  limit: Percent,
+  overtakes: Overtakes,
+) {
+  (arrivals, max_overtakes) = each((random_rush(seed), overtakes), (hurried_rush(seed), 0))
+  rules = Policy { limit, max_overtakes, avoids_collisions: true, gives_up_early: true }
+  expect history_of(arrivals, Policy { ..rules, soonest_first: true })
+    == history_of(arrivals, rules)
+}
+
+type CrowdSize = Int where 0 <= it <= 100
+
+// Rule 13. Each transaction of the rush has a type of its own, so its collisions can be told apart.
+// A trusted crowd shares their keys, so that some waits are only sampled.
+test "no two types have more collisions than meetings" (seed: Int, crowd_size: CrowdSize) {
+  (calm, crowd) =
+    (List.filled(200, (0, Step.work(1))), List.filled(crowd_size, (50, Step.read("k0"))))
+  var arrivals = (calm + crowd).map(((time, step)) => {
+    Arrival { time, kind: "crowd", name: "", steps: [step, :work(20)] }
+  })
+
+  for arrival in random_rush(seed).first_items(8) {
+    arrivals.push(Arrival {
+      ..arrival,
+      time: 49,
+      kind: arrival.name,
+      steps: [Step.work(2)] + arrival.steps,
+    })
+  }
+
+  arrivals.sort_by_int(arrival => arrival.time)
+  var engine = Engine.new(Policy { limit: 100, avoids_collisions: true }, arrivals, Map())
+  var running = Set<Int>(), meetings = Map<(Text, Text), Int>()
+  while engine.tick() is some(happened) {
+    for event in happened {
+      if event.change is :shed(_) | :committed(_, _) | :rolled_back(_, _) {
+        running.swap_remove(event.ticket)
+      }
+
+      if event.change is not :admitted(_) { continue }
+      for other in running {
+        kinds = [event.ticket, other].map(ticket => arrivals[ticket].kind).sorted()
+        meetings.increment((kinds[0], kinds[1]))
+      }
+
+      running.add(event.ticket)
+    }
+  }
+
+  // This is the rate of a pair that collided every time, with the 1 in 8 that it starts from.
+  for lesson in engine.forecast.lessons() {
+    count = F64(meetings[(lesson.first, lesson.second)])
+    expect lesson.rate <= (count + 1.0) / (count + 8.0) + 1e-9
+  }
+}
+
+fn history_of(arrivals: [Arrival], rules: Policy) -> List<Event> {
+  var engine = Engine.new(rules, arrivals, Map()), history = List<Event>()
+  while engine.tick() is some(happened) { history.append(happened) }
+  history
+}
+
 // Rules 3, 5, 6 and 8. The model never runs shed or expired work, so its writes would show.
 fn check_outcome(arrivals: [Arrival], history: [Event], final_records: Records) {
   var expected: Records = Map(), ended = List<Int>()
@@ -264,111 +372,4 @@ fn check_expiry_order(happened: [Event]) {
     if is_past and event.change is :shed(_) { shed_later.add(event.ticket) }
     if event.change is :admitted(_) { has_admitted = true }
   }
-}
-
-type Overtakes = Int where 0 <= it <= 8
-
-test "any rush keeps the rules" (seed: Int, limit: Percent, max_overtakes: Overtakes) {
-  rules = Policy { limit, max_overtakes, avoids_collisions: each(false, true) }
-  audit(random_rush(seed), rules)
-}
-
-test "any hurried rush keeps the rules" (seed: Int, limit: Percent, max_overtakes: Overtakes) {
-  (avoids_collisions, gives_up_early) = (each(false, true), each(false, true))
-  audit(hurried_rush(seed), Policy { limit, max_overtakes, avoids_collisions, gives_up_early })
-}
-
-test "any rush keeps the rules, soonest first" (
-  seed: Int,
-  limit: Percent,
-  max_overtakes: Overtakes,
-) {
-  (avoids_collisions, gives_up_early) = (each(false, true), each(false, true))
-  rules = Policy { limit, max_overtakes, avoids_collisions, gives_up_early, soonest_first: true }
-  audit(hurried_rush(seed), rules)
-}
-
-test "any crowded rush keeps the rules" (seed: Int, limit: Percent) {
-  audit(crowded_rush(seed), Policy { limit })
-}
-
-test "soonest first changes nothing without deadlines, or without overtakes" (
-  seed: Int,
-  limit: Percent,
-  overtakes: Overtakes,
-) {
-  (arrivals, max_overtakes) = each((random_rush(seed), overtakes), (hurried_rush(seed), 0))
-  rules = Policy { limit, max_overtakes, avoids_collisions: true, gives_up_early: true }
-  expect history_of(arrivals, Policy { ..rules, soonest_first: true })
-    == history_of(arrivals, rules)
-}
-
-type CrowdSize = Int where 0 <= it <= 100
-
-// Rule 13. Each transaction of the rush has a type of its own, so its collisions can be told apart.
-// A trusted crowd shares their keys, so that some waits are only sampled.
-test "no two types have more collisions than meetings" (seed: Int, crowd_size: CrowdSize) {
-  (calm, crowd) =
-    (List.filled(200, (0, Step.work(1))), List.filled(crowd_size, (50, Step.read("k0"))))
-  var arrivals = (calm + crowd).map(((time, step)) => {
-    Arrival { time, kind: "crowd", name: "", steps: [step, :work(20)] }
-  })
-
-  for arrival in random_rush(seed).first_items(8) {
-    arrivals.push(Arrival {
-      ..arrival,
-      time: 49,
-      kind: arrival.name,
-      steps: [Step.work(2)] + arrival.steps,
-    })
-  }
-
-  arrivals.sort_by_int(arrival => arrival.time)
-  var engine = Engine.new(Policy { limit: 100, avoids_collisions: true }, arrivals, Map())
-  var running = Set<Int>(), meetings = Map<(Text, Text), Int>()
-  while engine.tick() is some(happened) {
-    for event in happened {
-      if event.change is :shed(_) | :committed(_, _) | :rolled_back(_, _) {
-        running.swap_remove(event.ticket)
-      }
-
-      if event.change is not :admitted(_) { continue }
-      for other in running {
-        kinds = [event.ticket, other].map(ticket => arrivals[ticket].kind).sorted()
-        meetings.increment((kinds[0], kinds[1]))
-      }
-
-      running.add(event.ticket)
-    }
-  }
-
-  // This is the rate of a pair that collided every time, with the 1 in 8 that it starts from.
-  for lesson in engine.forecast.lessons() {
-    count = F64(meetings[(lesson.first, lesson.second)])
-    expect lesson.rate <= (count + 1.0) / (count + 8.0) + 1e-9
-  }
-}
-
-fn history_of(arrivals: [Arrival], rules: Policy) -> List<Event> {
-  var engine = Engine.new(rules, arrivals, Map()), history = List<Event>()
-  while engine.tick() is some(happened) { history.append(happened) }
-  history
-}
-
-fn audit(arrivals: [Arrival], rules: Policy) {
-  var engine = Engine.new(rules, arrivals, Map()), history = List<Event>()
-  var observer = Observer {}
-  while engine.tick() is some(happened) {
-    observer.check_tick(arrivals, happened, rules)
-    expect engine.load() == observer.load_at(engine.now)
-    expect observer.next_to_shed(engine.now, rules) is none
-    check_expiry_order(happened)
-    history.append(happened)
-  }
-
-  // A timer that outlived its transaction would run the clock on.
-  expect engine.now == (history.last()?.time else 0)
-  check_deadlines(arrivals, history, rules)
-  check_line(arrivals, history, rules)
-  check_outcome(arrivals, history, engine.records)
 }
