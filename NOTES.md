@@ -33,8 +33,8 @@
   expire, whoever that unblocks takes a step, overload is shed, and then the line is admitted, one
   at a time. Any number may run at once: only locks make them wait.
 - Transactions may commit in another order than they arrived, even with `--overtakes 0`.
-- To overtake is to be admitted while an earlier arrival waits in line, even if that one is admitted
-  in the same tick. So `--soonest-first` changes nothing with `--overtakes 0`.
+- Being admitted before an earlier arrival is overtaking even if that one is admitted in the same
+  tick. So `--soonest-first` changes nothing with `--overtakes 0`.
 - A step that would pass the clock's last tick is only an error for work that has no deadline.
 
 ### Locks and shedding
@@ -51,8 +51,7 @@
 - A transaction collides with its rivals, which are those that it can't share the key with when it
   blocks: the holders, and the waiters ahead of it. One that only asks to write the key later isn't
   counted for that wait.
-- Each run learns from scratch, and takes an unknown pair of types to collide once in 8 meetings. So
-  even harmless work starts nine at a time, and a type should be shared by many transactions.
+- Each run learns from scratch, and takes an unknown pair of types to collide once in 8 meetings.
 - The table of types that collide shows the forecast at the end of the run, and isn't a count. It
   favors recent work and includes those 8 meetings, so a pair that always collides stays short
   of 100, unless a crowd's collisions come only as its meetings end.
@@ -74,8 +73,7 @@
   doesn't fit in 64 bits, rolls the transaction back.
 - Rollbacks and expiries don't change the exit code.
 - A name is unique in a script, and can commit only once in a database. A script that gives a
-  committed name other steps is refused before anything runs. Its deadline may differ. One that rolled
-  back or expired is tried again.
+  committed name other steps is refused before anything runs. Its deadline may differ.
 - A run that stops on an error keeps its commits so far. After a disk error, the commits that were
   being saved may or may not be there, and running the script again settles that.
 - Damage to the log's last write may look like a crash, and then that write is dropped. Damage that

@@ -1,46 +1,112 @@
 # pileup
 
-A locking record engine that measures how much of its work is blocked, and decides which
-transactions to admit, postpone or shed during a rush. A script supplies the arrivals on a made-up
-clock, and the commits are kept in files.
+Pileup is a small record store that keeps working through a rush. On a campus's arrival day, new
+students all update their housing, advising and ID records at once, and a database that starts every
+transaction immediately spends its time waiting on locks. Pileup measures how much of its work is
+waiting, and holds some back so that the rest can finish. That's called admission control.
+
+You give it a script of transactions, which arrive on a made-up clock that counts in ticks. It can
+run the script and keep the commits in files, or compare admission control with admitting everyone.
+
+## How it decides
+A transaction locks each record that it uses, and keeps its locks until it ends. While it waits for
+a lock, it's *blocked*. The *blocked share* is the locks held by blocked transactions, out of all
+locks held.
+
+Each arrival joins the *line*, where transactions wait to start, in order of arrival. To *admit* one
+is to start it, and it *overtakes* any earlier arrival that's still in line. To *shed* one is to undo
+its work, free its locks and put it back in its original place in line. It later starts again from
+its first step.
+
+- The engine admits nobody while the blocked share is over its limit. It also sheds blocked
+  transactions that hold others up then, the latest arrivals first.
+- Two transactions *meet* if they run at the same time, and *collide* if either waits for the other.
+  For each pair of types, the engine learns how often a meeting is a collision. A transaction that
+  should expect more than one collision stays in line, and others may overtake it.
+- A *deadlock* is a ring of transactions that each wait for the next. Its latest arrival is shed,
+  even one that holds no lock, until no ring is left.
+
+## An example
+Each line of examples/morning.txt gives a transaction's time of arrival, type, name and steps:
+
+    # Bo waits for Ann, which holds back the ID card until she has committed.
+    0 housing  ann: add hall/elm 1; require hall/elm <= 2; work 6; set room/ann Elm 12
+    0 housing  bo:  set room/bo Elm 14; add hall/elm 1; require hall/elm <= 2
+    1 id       card-bo: read room/bo; set card/bo 100002
+
+Build the program, and run that script on a new database:
 
     stet build -o tmp/pileup
+    tmp/pileup run tmp/campus examples/morning.txt --trace
 
-    tmp/pileup run tmp/campus examples/morning.txt --trace   # commit a script, and print each event
-    tmp/pileup show tmp/campus --prefix room/                # print records
-    tmp/pileup rush > tmp/day.txt                            # make up an arrival day of 500 students
-    tmp/pileup check tmp/day.txt                             # look for mistakes in a script
-    tmp/pileup compare tmp/day.txt                           # compare policies, and save nothing
+It says on standard error that it created the database, and prints each event and then a summary:
 
-Some of what the last one prints, with times in ticks:
+    0 ann arrived (housing)
+    0 bo arrived (housing)
+    0 ann admitted (0 of 0 locks blocked)
+    0 bo admitted (0 of 1 locks blocked)
+    1 card-bo arrived (id)
+    1 bo blocked on hall/elm
+    1 card-bo postponed (the blocked share is over its limit)
+    9 ann committed
+    9 bo unblocked
+    9 card-bo admitted (0 of 2 locks blocked)
+    9 card-bo blocked on room/bo
+    11 bo committed
+    11 card-bo unblocked
+    13 card-bo committed (read room/bo = Elm 14)
+    committed                         3
+    rolled back                       0
+    all ended by tick                13
+    mean wait in line               2.7
+    mean wait for locks             3.3
+    mean time from arrival to end  10.7
+      median                         11
+      95th percentile                12
+      longest                        12
+    mean blocked share, %          30.8
+    postponed on arrival              1
+    shed for overload                 0
+    shed for deadlock                 0
 
-                                   admission control  admit everyone
-    committed                                   1479            1479
-    all ended by tick                           1104           15661
-    mean wait in line                          377.1             0.0
-    mean wait for locks                          3.0          3145.4
-    mean time from arrival to end              387.6          3164.3
-      median                                     373              18
-      longest                                    805           15391
-    mean blocked share, %                       11.8            96.3
-    shed for deadlock                              3            5590
+    types that collide    per 100 meetings
+    housing with housing              22.2
+    housing with id                   22.2
 
-Control ends the rush 14 times sooner. The median shows its price: quick work waits in line too.
+Now `tmp/pileup show tmp/campus` prints the records that were saved:
 
-`run` and `compare` take `--limit N`, the blocked share's limit in percent (25), `--overtakes N`,
-how often one transaction may be overtaken (20), `--within N`, which sets deadlines, and
-`--soonest-first`, which tries the line in order of deadline.
-`compare --from DATABASE` starts from saved records. A script named `-` is standard input. The exit
-code is 1 for a problem with the database, and 2 for one with the script or the options.
+    card/bo 100002
+    hall/elm 2
+    room/ann Elm 12
+    room/bo Elm 14
+
+## Commands
+| Command | What it does |
+|-|-|
+| `run DATABASE SCRIPT` | Runs a script and saves its commits. `--trace` prints each event |
+| `compare SCRIPT` | Runs it with admission control and without, and saves nothing. `--from DATABASE` starts from saved records |
+| `show DATABASE` | Prints the records. `--prefix TEXT` picks the keys that begin with that |
+| `check SCRIPT` | Looks for mistakes in a script |
+| `rush` | Prints the script of a made-up arrival day. It takes `--students`, `--ticks` and `--seed` |
+
+Both `run` and `compare` take these options:
+
+| Option | What it does |
+|-|-|
+| `--limit N` | Sets the blocked share's limit, in percent. The default is 25 |
+| `--overtakes N` | Sets how often one transaction may be overtaken. The default is 20 |
+| `--within N` | Gives a deadline to each transaction whose line sets none |
+| `--soonest-first` | Tries the line in order of deadline |
+
+A script named `-` is standard input. The exit code is 1 for a problem with the database, and 2 for
+one with the script or the options.
 
 After a crash, run the same script again. Transactions that have committed are skipped, by name.
+Read [Limits](#limits) before you rely on that.
 
-Two warnings:
-- **Only `run` reports a commit.** During a run, or after one that was killed or had a disk error,
-  `show` and `compare --from` can see one tick's commits that aren't synced yet. A power loss before
-  the next `run` may then undo them, all together.
-- **A log that was cut short opens without its later commits,** however many, and with no error. It
-  can't be told from a crash, so make sure that a copy of a database has finished.
+To see what admission control is worth, try `tmp/pileup rush | tmp/pileup compare -`. Both policies
+commit 1,479 transactions, but control is done by tick 1,104, and admitting everyone by tick 15,661.
+The price is that quick work waits in line too: the median time is 373 ticks, against 18.
 
 ## Scripts
 Each line is `TIME TYPE NAME: STEP; STEP; ...`, or a comment that begins with `#`. Lines end with
@@ -69,21 +135,7 @@ tick counts as none.
 A transaction may still commit or roll back in its deadline's tick. Otherwise it expires then,
 whether in line, blocked or running. It leaves no writes, and running the script again retries it.
 Admission control gives up sooner on one in line, as soon as its steps wouldn't fit before its
-deadline. Admitting everyone has no such foresight.
-
-The summary then counts the expiries, by type. This is from `compare --within 500`, on
-`rush --students 5000 --ticks 3000`:
-
-                                   admission control  admit everyone
-    committed                                  10191            9985
-    rolled back                                    0              86
-    expired                                     4809            4929
-      advising                                  3582            4929
-      housing                                   1214               0
-      id                                          13               0
-
-Tight deadlines clear a pileup by themselves. With `--within 30`, admitting everyone commits more:
-10,701 against 9,882.
+deadline. Admitting everyone has no such foresight. The summary then counts the expiries, by type.
 
 ### Soonest first
 With `--soonest-first`, each pick from the line tries the soonest deadline first, whether it comes
@@ -97,21 +149,10 @@ however soon their deadline.
 Take `rush --students 100 --ticks 150`, and give each housing line `within 15`. Admission control
 lets 30 of those 100 expire, and with `--soonest-first`, 11. Admitting everyone loses none.
 
-## How it decides
-- **Admit.** The blocked share is the locks held by blocked transactions, out of all locks held.
-  While it's over the limit, everyone waits in line, in order of arrival.
-- **Postpone.** For each pair of types, the engine learns how often two that run together collide.
-  A meeting counts as one collision at most, even if each waits for the other. A transaction that
-  should expect more than one collision waits, and others may overtake it.
-- **Shed.** Over the limit, blocked transactions that hold others up go back in line, the latest
-  arrivals first. So does the latest arrival in a deadlock. They start again from their first step.
-
-A blocked transaction waits for the holders that it can't share the key with. A reader that could
-share with them waits instead for each writer ahead of it in the queue. A deadlock is a ring of such
-waits. Its latest arrival is shed, even one that holds no lock, until no ring is left.
-
 ## What's proved
-Admission:
+`stet prove` shows that these rules hold for every script.
+
+### Admission
 - Nothing is admitted while the blocked share is over its limit. That share counts just the locks
   that have been granted, and counts one as blocked just while its holder waits for another.
 - Nobody is overtaken more than the set number of times, over all of its stays in line.
@@ -124,21 +165,21 @@ likely to collide. That judgment is only tested, and so is holding shed work bac
 stops running. It's also only tested that the engine picks in every tick, and that it never takes a
 share within the limit to be over it. So the proofs don't rule out needless waiting.
 
-Records:
+### Records
 - A step is only done while its transaction holds its lock, which it keeps until it ends or is shed.
   So no running transaction has read or written a record that another running one has written.
 - Only a commit changes the records. It changes them just as its transaction would if it ran alone
   at that moment, and its `require` steps would all pass then.
 - Shed work leaves no writes, and goes back to its original place in line.
 
-Deadlines:
+### Expiry
 - Nothing commits after its deadline, and nothing is still in line or running when that tick is over.
 - Expired work leaves no writes, no locks, and no place in line or in a lock's queue.
 - Work without a deadline never expires. Other work only expires in its deadline's tick or, under
   admission control, while it's in line and can't finish in time.
 - Admission control never admits work whose steps add up to more ticks than it has left.
 
-Saving:
+### Saving
 - A tick's commits are saved together, and the trace shows them only after the log has accepted them.
 - That save has the names and all of the writes of just those commits, as if they had run one at a
   time. It has nothing from work that was shed, rolled back or expired. Replaying it gives the same
@@ -151,6 +192,8 @@ tested. So is the checkpoint, a copy of all records and names that replaces the 
 to time. The proofs don't say that anything ever commits, or that a step takes the ticks that it should.
 
 ## What's only tested
+`stet test --thorough --scripts` checks these rules on chosen and generated cases.
+
 - Every transaction ends, and ends once. The values that it reads, and whether it rolls back, match
   running the transactions one at a time. These are tested on generated rushes, whose blocked share
   is also worked out afresh from the script at each admission.
@@ -163,39 +206,56 @@ to time. The proofs don't say that anything ever commits, or that a step takes t
 - `--limit`, `--overtakes`, `--within` and `--soonest-first` reach the engine, in both `run` and
   `compare`, and only admission control is set to give up early or to go by deadline.
 - Without deadlines, `--soonest-first` changes no event of a whole run.
-- The order of expiries in a tick, and that none gets a lock from another that expires with it.
+- Those that expire together do so in order of arrival, and none gets a lock from another of them.
 - The choice of what to shed over the limit, and the rates that a crowd teaches, match what's worked
   out from the script.
 - Whoever is shed for a deadlock is the latest arrival in a ring of waits, and no ring outlasts its
   tick. The waits in generated rushes are worked out afresh from the script.
 - Two that meet are counted as colliding once, whichever waits first, and two types never have more
   collisions than meetings. Behind more than 16 holders or waiters, the count comes from a sample.
-- Reading scripts, with any of the three line ends, and putting them in order of arrival.
-- Skipping what has committed, and the tables' numbers.
+- A script reads the same with any of the three line ends, and is put in order of arrival.
+- A rerun skips just what has committed.
+- The tables give the right numbers.
 
 ## What's checked at run time
 A run panics if work is left with nothing able to move, if a blocked transaction asks for another
 lock, if one that isn't running and blocked is shed, or if one that leaves the line or a lock's
 queue isn't found there.
 
-## Size
-Records and the script are held in memory. A day of 100,000 students (300,000 transactions) took 14
-seconds and 570 MB to run, with a sync for each tick that has a commit. `compare` has to play out
-every restart of admitting everyone, and those can grow with the square of the rush: 8,000 students
-over 300 ticks took 5 seconds. Pileups of up to 350,000 transactions, in the shapes of
-test/crowds.sh, take a few seconds to compare.
+## Limits
+### Your data
+- **Only `run` reports a commit.** During a run, or after one that was killed or had a disk error,
+  `show` and `compare --from` can see one tick's commits that aren't synced yet. A power loss before
+  the next `run` may then undo them, all together.
+- **A log that was cut short opens without its later commits,** however many, and with no error. It
+  can't be told from a crash, so make sure that a copy of a database has finished.
+- **A rerun tries rolled-back and expired work against later records.** So a crash and a rerun can
+  leave other records than one whole run.
 
-A wait costs no more for a crowd that's running, or that holds nobody up. 100,000 readers, 100,000
-bookers behind them and one more writer take about 3 seconds to compare. So does a bulk update of
-100,000 keys beside 100,000 other waits. The search for a deadlock is only slow with a crowd on each
-side of a wait that's both blocked and holding others up. Those who hold the same keys and queue
-together share that search. But 5,000 that waited one at a time, between two such crowds of 5,000,
-took 11 seconds, and that case grows with the square.
+### Where admission control does worse
+- Unknown work starts nine at a time, so urgent work can expire while no lock is held.
+- Harmless work of many types is held back too, so a type should be shared by many transactions.
+  A script of 30,000 transactions of 100 types took over 300 times as many ticks as admitting everyone.
+- `--soonest-first` can make things worse. On `rush --ticks 1100`, with `within 15` on each housing
+  line, 66 expire without it and 175 with it, or 28 with `--overtakes 1000` too.
+- Tight deadlines clear a pileup by themselves. On `rush --students 5000 --ticks 3000`, with
+  `--within 30`, admitting everyone commits 10,701 and admission control 9,882.
 
-Expiring 100,000 transactions, in line or behind one lock, takes under half a second to compare if
-they leave from either end, and up to 4 seconds if they all leave from the middle. That case grows
-with the square of the queue: 300,000 that arrived in one tick took 7 seconds to run.
+### Time and memory
+The records and the script are held in memory, and `run` syncs the disk in each tick that has a
+commit. For a day of 100,000 students (300,000 transactions), allow about 600 MB, and from 15 seconds
+to a minute. Most pileups of that size take a few seconds to compare.
 
-`--soonest-first` adds no time to the day of 100,000 students. At worst, it asks the forecast 64
-times for a pick: 100,000 transactions of 100 types, each due before all ahead of it, took 6 seconds
-to compare in place of 2, and 23 with the largest `--overtakes`.
+Each running reader also keeps a copy of what it read: 10,000 readers of 100 KB took 1 GB.
+
+These shapes are still slow. The first three grow with the square of the crowd.
+- `compare` has to play out every restart of admitting everyone. It's slow on a check and then a
+  write of one key, as in `require hall <= 99999; add hall 1`: 2,000 such lines restart 1,999,000
+  times. A dense day restarts often too, and 8,000 students over 300 ticks take 5 to 10 seconds.
+- The search for a deadlock is slow when transactions wait one at a time between two crowds that are
+  both blocked and holding others up. With 5,000 of each, it took 11 seconds.
+- Expiring from the middle of the line, or of a lock's queue, is slower than from either end. It
+  takes several seconds for 100,000 transactions.
+- `--soonest-first` is slow on work of many types, if each is due before all that are ahead of it.
+  With 100,000 transactions of 100 types, `compare` took 6 seconds in place of 2, and 23 with the
+  largest `--overtakes`.
