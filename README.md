@@ -233,7 +233,8 @@ queue isn't found there.
   leave other records than one whole run.
 
 ### Where admission control does worse
-- Unknown work starts nine at a time, so urgent work can expire while no lock is held.
+- Until the engine has learned about its type, work starts nine at a time. So urgent work can expire
+  while no lock is held.
 - Harmless work of many types is held back too, so a type should be shared by many transactions.
   A script of 30,000 transactions of 100 types took over 300 times as many ticks as admitting everyone.
 - `--soonest-first` can make things worse. On `rush --ticks 1100`, with `within 15` on each housing
