@@ -1,5 +1,5 @@
 import random
-import ./holdups { TrackedLocks }
+import ./holdups { TrackedLocks, has_empty_lists }
 import ./locks { FewKeys, FewTickets, Mode, obstructors_in }
 
 fn TrackedLocks.find_deadlock(edit self, ticket: Ticket) -> Ring? {
@@ -117,5 +117,5 @@ test "what's set aside is found again, however long transactions come and go" (s
   }
 
   for ticket in 0..tickets { _ = tracked.release(ticket) }
-  expect tracked.has_empty_lists()
+  expect has_empty_lists(tracked.holdups)
 }

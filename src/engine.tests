@@ -1,4 +1,6 @@
 import random
+import ./holdups { has_empty_lists }
+import ./model { crowded_rush }
 import ./policy { admit_everyone }
 import ./script
 
@@ -119,6 +121,13 @@ test "the number of a key's holders decides which of two deadlocks is broken fir
   for name in ["a", "b"] { text.add("100 t {name}: read hall; read own\n") }
   for number in 2..holders { text.add("100 t r{number}: read hall; work 9\n") }
   expect at_tick(104, text).filter_map(line => line.strip_suffix(" shed (deadlock)")) == order
+}
+
+// A grant or a stop that Holdups wasn't told of would leave an entry behind.
+test "a crowded rush leaves nobody on the shortlists" (seed: Int) {
+  var engine = Engine.new(admit_everyone, crowded_rush(seed), Map())
+  while engine.tick() is not none {}
+  expect has_empty_lists(engine.holdups)
 }
 
 type CrowdSize = Int where 150 <= it <= 400

@@ -26,8 +26,8 @@ fn TrackedLocks.wake(edit self, take unblocked: List<Ticket>) -> List<Ticket> {
 
 pub fn TrackedLocks.latest_obstructor(edit self) -> Ticket? { @holdups.latest_obstructor(@locks) }
 
-pub fn TrackedLocks.has_empty_lists(self) -> Bool {
-  @holdups.lagging_lists == Lists { unlisted: @holdups.lagging_lists.unlisted }
+pub fn has_empty_lists(holdups: Holdups) -> Bool {
+  holdups.lagging_lists == Lists { unlisted: holdups.lagging_lists.unlisted }
 }
 
 test "only a blocked transaction that others wait for is obstructing" {
